@@ -1,0 +1,75 @@
+// Who is calling, and which rows they may reach. A statement can only name a table through one of
+// these functions, so a handler can't forget whose rows they are.
+
+import json { Json }
+import keys
+import sql { Row }
+import server/auth
+import server/http { SignedIn }
+import server/row_ids { Id }
+import server/tables
+import server/verbs
+
+// ## Callers
+// A handler's first parameter is a User or an Admin.
+
+// The library knows a role by its position, and lets the last one use an Admin's routes.
+pub type Role = learner | instructor | admin
+pub Role is Json
+pub Role is Row
+
+pub type Admin = http.Staff<Text>
+
+// Anyone who has signed in.
+pub check User { pub readonly id: Int, pub readonly role: Role }
+
+pub User is verbs.Caller<Text> {
+  checks = []
+  fn admit(take by: SignedIn<Text>, _given: (), edit _tx: verbs.NoDatabase) -> User {
+    User { id: by.id.to_int() else panic("sign_in gives an account's id"), role: Role.all[by.role] }
+  }
+}
+
+// The first migration adds this account.
+const first_admin_id: Str = "1"
+
+data TokenOwner is Row { id: Int, role: Role }
+
+// The first administrator's token is a setting. Every other is stored, as its hash.
+pub fn sign_in(request: http.SignInRequest, admin_token: keys.Key) -> auth.SignIn<Text> {
+  proof = auth.verify_key("ADMIN_TOKEN", request.bearer(), admin_token) catch e {
+    return auth.key_unavailable(e)
+  }
+
+  if proof is not none {
+    return auth.by_proof_lookup(proof, _ => :found(copy first_admin_id, Int(Role.admin)))
+  }
+
+  auth.by_hash(request.bearer(), hash => {
+    owner = Accounts.whole().find_by_token<TokenOwner>("token_hash", hash) else return :unknown
+    :found("{owner.id}", Int(owner.role))
+  })
+}
+
+// ## Accounts
+
+pub type Accounts {}
+
+Accounts is tables.Shared {
+  name = "account"
+  fixed = ["role"]
+}
+
+pub Accounts is row_ids.Table {
+  Key = Int
+  fn column() -> row_ids.Column { Accounts.whole().ids_in("id") }
+}
+
+// Everyone sees their own account. An instructor also sees the learners, to record their lessons.
+pub fn visible_accounts(user: User) -> sql.Rows<Accounts> {
+  match user.role {
+    :learner => Accounts.rows().where("id = {user.id}").read_only()
+    :instructor => Accounts.rows().where("id = {user.id} or role = 'learner'").read_only()
+    :admin => Accounts.rows().read_only()
+  }
+}
