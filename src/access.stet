@@ -73,3 +73,5 @@ pub fn visible_accounts(user: User) -> sql.Rows<Accounts> {
     :admin => Accounts.rows().read_only()
   }
 }
+
+pub fn accounts_for_admin(_: Admin) -> sql.Writable<Accounts, sql.Everyone> { Accounts.rows() }

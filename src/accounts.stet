@@ -1,17 +1,59 @@
 // The routes for learners, instructors and administrators, and for their tokens.
 import json { Json }
 import sql { Row }
-import server/db
-import server/http
+import server/auth
+import server/db { Page, Tx }
+import server/http { Created }
+import server/owned
 import server/row
 import server/row_ids { Id }
 import server/verbs { Verbs }
-import ./access { Accounts, Role, User }
+import ./access { Accounts, Admin, Role, User }
 
-pub fn add_routes(edit router: http.Router<Text>) { router.read("GET /me", show_own_account) }
+pub fn add_routes(edit router: http.Router<Text>) {
+  router.read("GET /me", show_own_account)
+  router.read("GET /accounts", list_accounts)
+  router.change("POST /accounts", add_account)
+
+  // A token is never stored, so a retry can't be sent the same one. It gets a new one.
+  router.change("POST /accounts/:id/token", replace_token, key: :ignored)
+  router.change("DELETE /accounts/:id/token", revoke_token)
+}
 
 data Account is Json, Row { id: Id<Accounts>, name: Text, role: Role }
 
 fn show_own_account(user: User) -> Account {
   row.required(db.find<Account>(access.visible_accounts(user), user.id))
+}
+
+data Filter is http.Query { role: Role? = none }
+
+fn list_accounts(user: User, filter: Filter, paging: owned.Wanted<100>) -> Page<Account> {
+  var accounts = access.visible_accounts(user)
+  if filter.role is some(role) { accounts = accounts.where("role = {role}") }
+  db.page<Account>(accounts, "id", paging.page())
+}
+
+type Name = Text where not it.is_blank() and it.char_count() <= 200, "must have 1 to 200 characters"
+data NewAccount is Json { name: Name, role: Role }
+
+fn add_account(admin: Admin, edit tx: Tx, new: NewAccount) -> Created<Account> {
+  Created(row.required(tx.execute_one<Account>("""
+    insert into {access.accounts_for_admin(admin)} (name, role) values ({new.name}, {new.role})
+    returning *
+    """)))
+}
+
+// The account's last token stops working.
+fn replace_token(admin: Admin, edit tx: Tx, id: Int) -> http.Response {
+  token = auth.new_token()
+  tx.must_change(
+    "update {access.accounts_for_admin(admin)} set token_hash = {token.hash} where id = {id}"
+  )
+  http.json_with_token(201, "token", token)
+}
+
+// This is how someone leaves the school. Their account stays, since their lessons are evidence.
+fn revoke_token(admin: Admin, edit tx: Tx, id: Int) {
+  tx.must_change("update {access.accounts_for_admin(admin)} set token_hash = null where id = {id}")
 }

@@ -1,6 +1,6 @@
 import keys
-import server/scenarios { anonymous }
-import ./school { admin, with_server, with_token }
+import server/scenarios { TestClient, anonymous }
+import ./school { add_instructor, add_learner, admin, with_server, with_token }
 
 with scenarios
 with Keys, keys.KeyChecks = school.fake_keys()
@@ -10,5 +10,50 @@ test "the first administrator signs in by the token in the settings" {
     expect admin().get("/me").body == `{"id":1,"name":"Administrator","role":"admin"}`
     expect anonymous().get("/me").status() == 401
     expect with_token("eve", "a token that nobody was given").get("/me").status() == 401
+  })
+}
+
+test "only an administrator adds accounts and hands out tokens" {
+  with_server(() => {
+    ann = add_learner("Ann")
+    expect ann.client.get("/me").body == `{"id":2,"name":"Ann","role":"learner"}`
+
+    for person in [ann, add_instructor("Ivy")] {
+      expect person.client.post("/accounts", `{"name":"Eve","role":"admin"}`).status() == 403
+      expect person.client.post("/accounts/2/token", "").status() == 403
+      expect person.client.delete("/accounts/2/token").status() == 403
+    }
+
+    expect admin().post("/accounts", `{"name":" ","role":"learner"}`).status() == 400
+    expect admin().post("/accounts", `{"name":"Eve","role":"owner"}`).status() == 400
+    expect admin().post("/accounts/99/token", "").status() == 404
+  })
+}
+
+test "a token stops working once it's replaced or revoked" {
+  with_server(() => {
+    ann = add_learner("Ann")
+    renewed = with_token("Ann", admin().post("/accounts/{ann.id}/token", "").text_at("token"))
+    expect ann.client.get("/me").status() == 401
+    expect renewed.get("/me").status() == 200
+
+    expect admin().delete("/accounts/{ann.id}/token").status() == 204
+    expect renewed.get("/me").status() == 401
+  })
+}
+
+fn names_listed(client: TestClient, query: Str = "") -> List<Text> {
+  page = client.get("/accounts{query}")
+  List.filled_by(page.int_at("items.size"), i => page.text_at("items.{i}.name"))
+}
+
+test "a learner sees only their own account, and an instructor also sees the learners" {
+  with_server(() => {
+    (ann, ivy) = (add_learner("Ann"), add_instructor("Ivy"))
+    _ = (add_learner("Bo"), add_instructor("Jon"))
+    expect names_listed(ann.client) == ["Ann"]
+    expect names_listed(ivy.client) == ["Ann", "Ivy", "Bo"]
+    expect names_listed(ivy.client, "?role=instructor") == ["Ivy"]
+    expect names_listed(admin(), "?role=instructor") == ["Ivy", "Jon"]
   })
 }

@@ -1,5 +1,6 @@
 // Helpers for the tests that run the real server beside an empty database. The simulated clock
 // starts on 2027-03-01, just after 09:00 UTC.
+import json
 import keys { FakeKeys }
 import server/db { Schema }
 import server/scenarios { TestClient, as_user }
@@ -21,3 +22,14 @@ pub fn with_token(name: Str, token: Str) -> TestClient {
 }
 
 pub fn admin() -> TestClient { with_token("admin", admin_token) }
+
+pub data Person { id: Int, client: TestClient }
+
+fn add_person(name: Str, role: Str) -> Person {
+  body = json.object().put("name", name).put("role", role).finish()
+  id = admin().post("/accounts", body).int_at("id")
+  Person { id, client: with_token(name, admin().post("/accounts/{id}/token", "").text_at("token")) }
+}
+
+pub fn add_learner(name: Str) -> Person { add_person(name, "learner") }
+pub fn add_instructor(name: Str) -> Person { add_person(name, "instructor") }
