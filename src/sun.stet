@@ -1,0 +1,65 @@
+// Which minutes of a date are night, given its sunrise and sunset.
+import json { Json }
+import sql { Row }
+import ./clock_time { ClockTime, MinuteOfDay, minutes_per_day }
+
+// One date's sunrise and sunset at one location. Near the poles:
+// - If the sun sets just after midnight, the sunset comes before the sunrise.
+// - If it doesn't set on this date, the sunset is 24:00. If it doesn't rise either, the sunrise is
+//   00:00.
+// - If it stays down all day, the two are equal.
+pub data Sun is Json, Row { sunrise: ClockTime, sunset: ClockTime }
+
+// A sun that sets after midnight is up again by noon. If it isn't, the two times were probably
+// entered the wrong way round, which would turn the whole day into night.
+pub fn Sun.looks_swapped(self) -> Bool {
+  @sunset.minute < @sunrise.minute and @sunrise.minute >= 12 * 60
+}
+
+// Whether the minute that begins at `minute` is between a sunset and the next sunrise.
+pub spec fn Sun.is_down_at(self, minute: Int) -> Bool {
+  if @sunrise.minute <= @sunset.minute {
+    minute < @sunrise.minute or minute >= @sunset.minute
+  } else {
+    @sunset.minute <= minute < @sunrise.minute
+  }
+}
+
+// Returns how many of the minutes from `start` up to `end` are night.
+pub fn Sun.night_minutes(self, start: MinuteOfDay, end: MinuteOfDay) -> MinuteOfDay {
+  require start <= end
+  claim result == range_list(start, end).count(minute => @is_down_at(minute))
+
+  // Driving in broad daylight earns no night credit, and none is made up.
+  claim if @sunrise.minute <= start and end <= @sunset.minute { result == 0 }
+  claim result <= end - start
+
+  proof counts_by_overlap(self, start, end)
+  (sunrise, sunset) = (@sunrise.minute, @sunset.minute)
+  if sunset < sunrise { return overlap(start, end, sunset, sunrise) }
+  overlap(start, end, 0, sunrise) + overlap(start, end, sunset, minutes_per_day)
+}
+
+// Returns how many minutes two spans have in common.
+fn overlap(start: MinuteOfDay, end: MinuteOfDay, from: MinuteOfDay, to: MinuteOfDay) -> Int {
+  max(min(end, to) - max(start, from), 0)
+}
+
+// Counting the night's minutes one at a time gives the overlap with the night. This is by induction
+// on the last minute.
+proof fn counts_by_overlap(sun: Sun, start: MinuteOfDay, end: MinuteOfDay) {
+  require start <= end
+
+  spec (sunrise, sunset) = (sun.sunrise.minute, sun.sunset.minute)
+  claim range_list(start, end).count(minute => sun.is_down_at(minute))
+    == if sunset < sunrise {
+      overlap(start, end, sunset, sunrise)
+    } else {
+      overlap(start, end, 0, sunrise) + overlap(start, end, sunset, minutes_per_day)
+    }
+
+  if start < end {
+    counts_by_overlap(sun, start, end - 1)
+    prove range_list(start, end) == range_list(start, end - 1) + [end - 1]
+  }
+}
