@@ -75,3 +75,27 @@ pub fn visible_accounts(user: User) -> sql.Rows<Accounts> {
 }
 
 pub fn accounts_for_admin(_: Admin) -> sql.Writable<Accounts, sql.Everyone> { Accounts.rows() }
+
+// ## Locations
+// Anyone may read these, and only an administrator changes them.
+
+pub type Locations {}
+
+Locations is tables.Shared {
+  name = "location"
+  fixed = ["time_zone"]
+}
+
+pub Locations is row_ids.Table {
+  Key = Int
+  fn column() -> row_ids.Column { Locations.whole().ids_in("id") }
+}
+
+pub fn locations() -> sql.Rows<Locations> { Locations.rows().read_only() }
+pub fn locations_for_admin(_: Admin) -> sql.Writable<Locations, sql.Everyone> { Locations.rows() }
+
+pub type SunTimes {}
+SunTimes is tables.Shared { name = "sun_time" }
+
+pub fn sun_times() -> sql.Rows<SunTimes> { SunTimes.rows().read_only() }
+pub fn sun_times_for_admin(_: Admin) -> sql.Writable<SunTimes, sql.Everyone> { SunTimes.rows() }

@@ -34,7 +34,9 @@ fn list_accounts(user: User, filter: Filter, paging: owned.Wanted<100>) -> Page<
   db.page<Account>(accounts, "id", paging.page())
 }
 
-type Name = Text where not it.is_blank() and it.char_count() <= 200, "must have 1 to 200 characters"
+pub type Name = Text
+  where not it.is_blank() and it.char_count() <= 200, "must have 1 to 200 characters"
+
 data NewAccount is Json { name: Name, role: Role }
 
 fn add_account(admin: Admin, edit tx: Tx, new: NewAccount) -> Created<Account> {

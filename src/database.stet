@@ -22,5 +22,20 @@ pub Migrations is db.Schema {
         insert into account (name, role) values ('Administrator', 'admin')
         """,
     ),
+    db.step(
+      "create_location",
+      """
+        create table location (
+          id bigserial primary key,
+          name text not null unique,
+          time_zone text not null);
+        create table sun_time (
+          location_id bigint not null references location,
+          date date not null,
+          sunrise time not null,
+          sunset time not null,
+          primary key (location_id, date))
+        """,
+    ),
   ]
 }

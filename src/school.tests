@@ -3,7 +3,7 @@
 import json
 import keys { FakeKeys }
 import server/db { Schema }
-import server/scenarios { TestClient, as_user }
+import server/scenarios { Reply, TestClient, as_user }
 import server/test_db
 import ./database
 import ./main
@@ -33,3 +33,17 @@ fn add_person(name: Str, role: Str) -> Person {
 
 pub fn add_learner(name: Str) -> Person { add_person(name, "learner") }
 pub fn add_instructor(name: Str) -> Person { add_person(name, "instructor") }
+
+pub fn add_location(name: Str, time_zone: Str) -> Int {
+  body = json.object().put("name", name).put("time_zone", time_zone).finish()
+  admin().post("/locations", body).int_at("id")
+}
+
+// Supplies the same times for each of `dates`.
+pub fn supply_sun(location: Int, dates: [Str], sunrise: Str, sunset: Str) -> Reply {
+  days = dates.map(date => {
+    json.object().put("date", date).put("sunrise", sunrise).put("sunset", sunset).finish()
+  })
+
+  admin().post("/locations/{location}/sun-times", "\{\"days\":[{days.join(",")}]}")
+}

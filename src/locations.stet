@@ -1,0 +1,85 @@
+// The routes for the places where lessons are given, and for their sunrise and sunset times.
+import error
+import json { Json }
+import sql { Row }
+import time { Date }
+import tzdata
+import server/db { Page, Tx }
+import server/http { Created }
+import server/owned
+import server/row_ids { Id }
+import server/verbs { Verbs }
+import ./access { Admin, Locations, User }
+import ./accounts { Name }
+import ./clock_time { ClockTime }
+import ./sun { Sun }
+
+pub fn add_routes(edit router: http.Router<Text>) {
+  router.read("GET /locations", list_locations)
+  router.change("POST /locations", add_location)
+  router.query("GET /locations/:id/sun-times", list_sun_times)
+  router.change("POST /locations/:id/sun-times", supply_sun_times)
+}
+
+data Location is Json, Row { id: Id<Locations>, name: Text, time_zone: Text }
+
+fn list_locations(_: User, paging: owned.Wanted<100>) -> Page<Location> {
+  db.page<Location>(access.locations(), "id", paging.page())
+}
+
+type ZoneName = Text where tzdata.load(it) is not none, "must be a time zone, such as Europe/London"
+data NewLocation is Json { name: Name, time_zone: ZoneName }
+
+fn add_location(admin: Admin, edit tx: Tx, new: NewLocation) -> Created<Location> {
+  added = tx.execute_one<Location>("""
+    insert into {access.locations_for_admin(admin)} (name, time_zone)
+    values ({new.name}, {new.time_zone})
+    on conflict (name) do nothing returning *
+    """)
+  Created(added else fail error.conflict("Another location has that name.", code: "name_taken"))
+}
+
+data SunTime is Json, Row { date: Date, sunrise: ClockTime, sunset: ClockTime }
+data DateRange is http.Query { from: Date? = none, to: Date? = none }
+
+fn list_sun_times(
+  _: User,
+  edit tx: Tx,
+  id: Int,
+  range: DateRange,
+  paging: owned.Wanted<366>,
+) -> Page<SunTime> {
+  _ = error.found(tx.find<Location>(access.locations(), id))
+  var days = access.sun_times().where("location_id = {id}")
+  if range.from is some(from) { days = days.where("date >= {from}") }
+  if range.to is some(to) { days = days.where("date <= {to}") }
+  tx.page<SunTime>(days, "date", paging.page())
+}
+
+data SuppliedSunTimes is Json { days: List<SunTime> }
+data SunTimeRow is Row { location_id: Int, day: SunTime }
+
+// Adds these dates, or replaces their times, and leaves the other dates alone. Credit is worked out
+// whenever it's read, so a replaced time also corrects the lessons that are already recorded.
+fn supply_sun_times(admin: Admin, edit tx: Tx, id: Int, supplied: SuppliedSunTimes) {
+  _ = error.found(tx.find<Location>(access.locations(), id))
+
+  var dates = Set<Date>()
+  for index, day in supplied.days {
+    if dates.has(day.date) {
+      fail error.bad_request("days[{index}] repeats a date.", code: "repeated_date")
+    }
+
+    if (Sun { sunrise: day.sunrise, sunset: day.sunset }).looks_swapped() {
+      fail error.bad_request("days[{index}] has its sunset first.", code: "sun_times_swapped")
+    }
+
+    dates.add(day.date)
+  }
+
+  _ = tx.insert_all(
+    access.sun_times_for_admin(admin),
+    supplied.days.map(day => SunTimeRow { location_id: id, day }),
+    "(location_id, date) do update set sunrise = excluded.sunrise, sunset = excluded.sunset",
+  )
+}

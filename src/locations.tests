@@ -1,0 +1,52 @@
+import keys
+import server/scenarios
+import ./school { add_instructor, admin, supply_sun, with_server }
+
+with scenarios
+with Keys, keys.KeyChecks = school.fake_keys()
+
+test "an administrator adds a location, with a real time zone and a name of its own" {
+  with_server(() => {
+    (ivy, leeds) = (add_instructor("Ivy").client, `{"name":"Leeds","time_zone":"Europe/London"}`)
+    expect ivy.post("/locations", leeds).status() == 403
+    expect admin().post("/locations", leeds.replace("London", "Leeds")).status() == 400
+    expect admin().post("/locations", leeds).status() == 201
+    expect admin().post("/locations", leeds).text_at("code") == "name_taken"
+    expect ivy.get("/locations").body
+      == `{"items":[{"id":1,"name":"Leeds","time_zone":"Europe/London"}]}`
+  })
+}
+
+test "sun times are kept by location and date, and can be replaced" {
+  with_server(() => {
+    (leeds, york) = (school.add_location("Leeds", "UTC"), school.add_location("York", "UTC"))
+    dates: List<Str> = ["2027-02-03", "2027-02-01", "2027-02-02"]
+    expect supply_sun(leeds, dates, "07:50", "16:45").status() == 204
+    expect supply_sun(york, dates, "07:48", "16:43").status() == 204
+    expect supply_sun(leeds, ["2027-02-02"], "00:00", "24:00").status() == 204
+
+    listed = admin().get("/locations/{leeds}/sun-times?to=2027-02-02")
+    expect listed.int_at("items.size") == 2
+    expect listed.json_at("items.0") == `{"date":"2027-02-01","sunrise":"07:50","sunset":"16:45"}`
+    expect listed.json_at("items.1") == `{"date":"2027-02-02","sunrise":"00:00","sunset":"24:00"}`
+    expect admin().get("/locations/{york}/sun-times?from=2027-02-03").int_at("items.size") == 1
+  })
+}
+
+test "sun times that can't be right are refused, and none of the request is saved" {
+  with_server(() => {
+    leeds = school.add_location("Leeds", "UTC")
+    twice: List<Str> = ["2027-02-01", "2027-02-02", "2027-02-01"]
+    expect supply_sun(leeds, twice, "07:50", "16:45").text_at("code") == "repeated_date"
+    expect supply_sun(leeds, ["2027-02-01"], "16:45", "07:50").text_at("code")
+      == "sun_times_swapped"
+    expect supply_sun(leeds, ["2027-02-01"], "07:50", "25:00").status() == 400
+    expect supply_sun(leeds, ["2027-02-30"], "07:50", "16:45").status() == 400
+    expect supply_sun(leeds, ["2027-02-01", "0000-01-01"], "07:50", "16:45").status() == 400
+    expect supply_sun(99, ["2027-02-01"], "07:50", "16:45").status() == 404
+
+    path = "/locations/{leeds}/sun-times"
+    expect add_instructor("Ivy").client.post(path, `{"days":[]}`).status() == 403
+    expect admin().get(path).int_at("items.size") == 0
+  })
+}
