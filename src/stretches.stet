@@ -1,0 +1,58 @@
+// Splits a lesson among the local dates that it touches.
+import json { Json }
+import sql { Row }
+import time { Date }
+import zone { Zone }
+import ./clock_time { ClockTime, minutes_per_day }
+
+// A part of a lesson that lies within one date, and in which the clocks didn't change. So its
+// length on the local clock is the time that really passed.
+pub data Stretch { date: Date, start_time: ClockTime, end_time: ClockTime }
+  where start_time.minute < end_time.minute
+
+pub Stretch is Json, Row
+
+pub fn Stretch.minutes(self) -> Int { @end_time.minute - @start_time.minute }
+
+// What the local clock and calendar show as one minute of a lesson begins.
+data Reading { date: Date, minute: Int } where 0 <= minute < minutes_per_day
+
+// Returns the stretches of a lesson that lasts `minutes`, in order. Reading the clock for each
+// minute needs no special case for a change of the clocks, even one that skips or repeats midnight.
+pub fn split(local_zone: Zone, starts_at: Moment, minutes: Size) -> List<Stretch> {
+  claim result.sum(stretch => stretch.minutes()) == minutes
+
+  join(List.filled_by(minutes, elapsed => {
+    local = local_zone.to_local(starts_at + 1m * elapsed)
+    Reading { date: local.date, minute: ClockTime.of(local.time).minute }
+  }))
+}
+
+spec fn Stretch.covers(self, reading: Reading) -> Bool {
+  @date == reading.date and @start_time.minute <= reading.minute < @end_time.minute
+}
+
+// Joins each run of consecutive readings into a stretch.
+fn join(readings: [Reading]) -> List<Stretch> {
+  // No minute is lost, counted twice, or moved to another date or time.
+  claim every reading: Reading {
+    result.count(stretch => stretch.covers(reading)) == readings.count(each => each == reading)
+  }
+
+  claim result.sum(stretch => stretch.minutes()) == readings.size
+
+  var stretches = List<Stretch>()
+  for reading in readings {
+    (start_time, end_time) =
+      (ClockTime { minute: reading.minute }, ClockTime { minute: reading.minute + 1 })
+    if stretches.last() is some(last)
+        and last.date == reading.date
+        and last.end_time == start_time {
+      stretches[stretches.size - 1].end_time = end_time
+    } else {
+      stretches.push(Stretch { date: reading.date, start_time, end_time })
+    }
+  }
+
+  stretches
+}
