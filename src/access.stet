@@ -1,6 +1,7 @@
 // Who is calling, and which rows they may reach. A statement can only name a table through one of
 // these functions, so a handler can't forget whose rows they are.
 
+import error
 import json { Json }
 import keys
 import sql { Row }
@@ -11,7 +12,7 @@ import server/tables
 import server/verbs
 
 // ## Callers
-// A handler's first parameter is a User or an Admin.
+// A handler's first parameter is a User, an Instructor or an Admin.
 
 // The library knows a role by its position, and lets the last one use an Admin's routes.
 pub type Role = learner | instructor | admin
@@ -25,9 +26,23 @@ pub check User { pub readonly id: Int, pub readonly role: Role }
 
 pub User is verbs.Caller<Text> {
   checks = []
-  fn admit(take by: SignedIn<Text>, _given: (), edit _tx: verbs.NoDatabase) -> User {
-    User { id: by.id.to_int() else panic("sign_in gives an account's id"), role: Role.all[by.role] }
+  fn admit(take by: SignedIn<Text>, _given: (), edit _tx: verbs.NoDatabase) -> User { user_of(by) }
+}
+
+pub check Instructor { pub readonly user: User }
+
+pub Instructor is verbs.Caller<Text> {
+  checks = ["instructor"]
+  fn admit(take by: SignedIn<Text>, _given: (), edit _tx: verbs.NoDatabase) -> Instructor {
+    user = user_of(by)
+    if user.role != :instructor { fail error.forbidden("Only an instructor can do that.") }
+    Instructor { user }
   }
+}
+
+fn user_of(caller: SignedIn<Text>) -> User {
+  id = caller.id.to_int() else panic("sign_in gives an account's id")
+  User { id, role: Role.all[caller.role] }
 }
 
 // The first migration adds this account.
@@ -99,3 +114,38 @@ SunTimes is tables.Shared { name = "sun_time" }
 
 pub fn sun_times() -> sql.Rows<SunTimes> { SunTimes.rows().read_only() }
 pub fn sun_times_for_admin(_: Admin) -> sql.Writable<SunTimes, sql.Everyone> { SunTimes.rows() }
+
+// ## Lessons
+
+pub type Lessons {}
+
+Lessons is tables.Shared {
+  name = "lesson"
+  fixed = ["learner_id", "instructor_id", "location_id", "starts_at", "ends_at"]
+}
+
+pub Lessons is row_ids.Table {
+  Key = Int
+  fn column() -> row_ids.Column { Lessons.whole().ids_in("id") }
+}
+
+// The lessons that this user took part in, or all of them for an administrator.
+pub fn lessons_of(user: User) -> sql.Writable<Lessons, sql.Everyone> {
+  match user.role {
+    :learner => Lessons.rows().restrict_to("learner_id = {user.id}")
+    :instructor => Lessons.rows().restrict_to("instructor_id = {user.id}")
+    :admin => Lessons.rows()
+  }
+}
+
+pub type Stretches {}
+
+Stretches is tables.OfParent {
+  name = "stretch"
+  Parent = Lessons
+  parent_column = "lesson_id"
+}
+
+pub fn stretches_of(user: User) -> sql.Writable<Stretches, sql.Children> {
+  Stretches.under(lessons_of(user).as_parents()).writable()
+}

@@ -37,5 +37,52 @@ pub Migrations is db.Schema {
           primary key (location_id, date))
         """,
     ),
+    // The exclusion constraints refuse an overlap, whichever copy of the server adds it and however
+    // close together the two entries are. An id is written as a range so that they need no
+    // extension. The role columns let the foreign keys insist on each person's role, so nobody can
+    // be the learner in one lesson and the instructor in another.
+    db.step(
+      "create_lesson",
+      """
+        create table lesson (
+          id bigserial primary key,
+          learner_id bigint not null,
+          instructor_id bigint not null,
+          location_id bigint not null references location,
+          starts_at timestamptz not null,
+          ends_at timestamptz not null check (ends_at > starts_at),
+          recorded_at timestamptz not null default now(),
+          learner_role text not null generated always as ('learner') stored,
+          instructor_role text not null generated always as ('instructor') stored,
+          foreign key (learner_role, learner_id) references account (role, id),
+          foreign key (instructor_role, instructor_id) references account (role, id),
+          constraint learner_in_one_lesson exclude using gist (
+            int8range(learner_id, learner_id, '[]') with &&,
+            tstzrange(starts_at, ends_at) with &&),
+          constraint instructor_in_one_lesson exclude using gist (
+            int8range(instructor_id, instructor_id, '[]') with &&,
+            tstzrange(starts_at, ends_at) with &&));
+        create index lesson_by_learner on lesson (learner_id, starts_at, id);
+        create index lesson_by_instructor on lesson (instructor_id, starts_at, id);
+        create index lesson_by_time on lesson (starts_at, id)
+        """,
+    ),
+
+    // A lesson's local dates and times, as they were worked out when it was recorded. The second
+    // foreign key ensures that every minute can be told to be day or night.
+    db.step(
+      "create_stretch",
+      """
+        create table stretch (
+          id bigserial primary key,
+          lesson_id bigint not null references lesson,
+          location_id bigint not null,
+          date date not null,
+          start_time time not null,
+          end_time time not null check (end_time > start_time),
+          foreign key (location_id, date) references sun_time);
+        create index stretch_by_lesson on stretch (lesson_id)
+        """,
+    ),
   ]
 }

@@ -12,11 +12,13 @@ import server/http
 import ./access { Role }
 import ./accounts
 import ./database
+import ./lessons
 import ./locations
 
 fn add_routes(edit router: http.Router<Text>) {
   accounts.add_routes(edit router)
   locations.add_routes(edit router)
+  lessons.add_routes(edit router)
   router.health("/healthz", () => true)
 }
 

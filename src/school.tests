@@ -47,3 +47,26 @@ pub fn supply_sun(location: Int, dates: [Str], sunrise: Str, sunset: Str) -> Rep
 
   admin().post("/locations/{location}/sun-times", "\{\"days\":[{days.join(",")}]}")
 }
+
+// Adds a location on UTC, where the sun is up from 07:00 to 18:00 on the first three days of
+// February 2027.
+pub fn add_town(name: Str = "Town") -> Int {
+  town = add_location(name, "UTC")
+  dates: List<Str> = ["2027-02-01", "2027-02-02", "2027-02-03"]
+  expect supply_sun(town, dates, "07:00", "18:00").status() == 204
+  town
+}
+
+// A time such as "01T09:30" is in February 2027, in UTC. A longer one is sent as it is.
+fn timestamp(time: Str) -> Text {
+  if time.size == 8 { "2027-02-{time}:00Z" } else { time }
+}
+
+pub fn record(instructor: Person, learner: Person, location: Int, from: Str, to: Str) -> Reply {
+  body = json.object()
+    .put("learner_id", learner.id)
+    .put("location_id", location)
+    .put("starts_at", timestamp(from))
+    .put("ends_at", timestamp(to))
+  instructor.client.post("/lessons", body.finish())
+}

@@ -1,0 +1,77 @@
+// The routes that record lessons.
+import error
+import json { Json }
+import sql { Row }
+import tzdata
+import server/db { Tx }
+import server/http { Created }
+import server/verbs { Verbs }
+import ./access { Instructor, User }
+import ./lesson_time
+import ./stretches { Stretch }
+
+pub fn add_routes(edit router: http.Router<Text>) { router.change("POST /lessons", record_lesson) }
+
+data NewLesson is Json { learner_id: Int, location_id: Int, starts_at: Moment, ends_at: Moment }
+data StretchRow is Row { location_id: Int, stretch: Stretch }
+data Recorded is Json { id: Int }
+
+fn record_lesson(instructor: Instructor, edit tx: Tx, new: NewLesson) -> Created<Recorded> {
+  user = instructor.user
+  learner = tx.one<Int>(
+    "select id from {access.visible_accounts(user)} where id = {new.learner_id} and role = 'learner'"
+  )
+  _ = error.check_field("learner_id", learner, "must be a learner's id")
+  parts = local_stretches(edit tx, new)
+  check_sun_times(edit tx, new.location_id, parts)
+
+  // The only conflicts that a new lesson can have are the two kinds of overlap.
+  id = tx.execute_one<Int>("""
+    insert into {access.lessons_of(user)} (learner_id, instructor_id, location_id, starts_at, ends_at)
+    values ({new.learner_id}, {user.id}, {new.location_id}, {new.starts_at}, {new.ends_at})
+    on conflict do nothing returning id
+    """)
+    else fail overlap_error(edit tx, user, new)
+
+  rows = parts.map(stretch => StretchRow { location_id: new.location_id, stretch })
+  _ = tx.insert_all(access.stretches_of(user).under_parent(id), rows)
+  Created(Recorded { id })
+}
+
+fn local_stretches(edit tx: Tx, new: NewLesson) -> List<Stretch> {
+  minutes = lesson_time.checked_minutes(new.starts_at, new.ends_at, Clock.now()) catch refusal {
+    fail error.bad_request(refusal.message(), code: "{refusal}")
+  }
+
+  found = tx.one<Text>("select time_zone from {access.locations()} where id = {new.location_id}")
+  zone_name = error.check_field("location_id", found, "must be a location's id")
+  local_zone = tzdata.load(zone_name) else panic("a location's zone was checked when it was added")
+  stretches.split(local_zone, new.starts_at, minutes)
+}
+
+fn check_sun_times(edit tx: Tx, location_id: Int, parts: [Stretch]) {
+  for part in parts {
+    days = access.sun_times().where("location_id = {location_id} and date = {part.date}")
+    if tx.one<Int>("select location_id from {days}") is none {
+      which: Literal = if part.date == parts[0].date { "starts on" } else { "runs into" }
+      fail error.conflict(
+        "That location has no sunrise and sunset yet for the date that the lesson {which}.",
+        code: "sun_times_missing",
+      )
+    }
+  }
+}
+
+// Says who was busy. If it was the learner, nothing of another instructor's lesson is shown.
+fn overlap_error(edit tx: Tx, instructor: User, new: NewLesson) -> error.Error {
+  own_lesson = tx.one<Int>("""
+    select id from {access.lessons_of(instructor)}
+    where starts_at < {new.ends_at} and ends_at > {new.starts_at}
+    order by starts_at limit 1
+    """)
+  if own_lesson is some(id) {
+    return error.conflict("That overlaps your lesson {id}.", code: "instructor_busy")
+  }
+
+  error.conflict("The learner was in another lesson then.", code: "learner_busy")
+}

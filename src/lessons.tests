@@ -1,0 +1,73 @@
+import keys
+import tasks
+import server/scenarios
+import server/test_db
+import ./school { Person, add_instructor, add_learner, add_town, admin, record, with_server }
+
+with scenarios
+with Keys, keys.KeyChecks = school.fake_keys()
+
+test "only an instructor records a lesson, of a real learner at a real place and time" {
+  with_server(() => {
+    (ivy, ann, town) = (add_instructor("Ivy"), add_learner("Ann"), add_town())
+    for other in [ann, Person { id: 1, client: admin() }] {
+      expect record(other, ann, town, "01T09:00", "01T10:00").status() == 403
+    }
+
+    expect record(ivy, ivy, town, "01T09:00", "01T10:00").text_at("field") == "learner_id"
+    expect record(ivy, ann, 99, "01T09:00", "01T10:00").text_at("field") == "location_id"
+    expect record(ivy, ann, town, "01T10:00", "01T09:00").text_at("code") == "not_in_order"
+    expect record(ivy, ann, town, "2027-03-01T09:00:00Z", "2027-03-01T10:00:00Z").text_at("code")
+      == "not_over"
+    expect record(ivy, ann, town, "01T09:00", "01T10:00").status() == 201
+  })
+}
+
+test "a lesson needs the sun's times for both of its dates" {
+  with_server(() => {
+    (ivy, ann, town) = (add_instructor("Ivy"), add_learner("Ann"), add_town())
+    refused = record(ivy, ann, town, "03T23:00", "04T00:01")
+    expect refused.status() == 409 and refused.text_at("code") == "sun_times_missing"
+    expect refused.contains("runs into")
+    expect record(ivy, ann, town, "03T23:00", "04T00:00").status() == 201
+  })
+}
+
+test "an overlap is refused for either person, wherever it is, but lessons may touch" {
+  with_server(() => {
+    (ivy, jon) = (add_instructor("Ivy"), add_instructor("Jon"))
+    (ann, bo) = (add_learner("Ann"), add_learner("Bo"))
+    (town, city) = (add_town(), add_town("City"))
+    expect record(ivy, ann, town, "01T09:00", "01T10:00").status() == 201
+
+    for (from, to) in [
+      ("01T08:00", "01T09:01"),
+      ("01T09:59", "01T11:00"),
+      ("01T09:10", "01T09:20"),
+      ("01T08:00", "01T11:00"),
+      ("2027-02-01T14:00:00+05:00", "2027-02-01T15:00:00+05:00"),
+    ] {
+      expect record(ivy, bo, city, from, to).text_at("code") == "instructor_busy"
+      expect record(jon, ann, city, from, to).text_at("code") == "learner_busy"
+    }
+
+    expect record(ivy, ann, town, "01T08:00", "01T09:00").status() == 201
+    expect record(ivy, ann, town, "01T10:00", "01T11:00").status() == 201
+    expect record(jon, bo, town, "01T09:00", "01T10:00").status() == 201
+  })
+}
+
+test "of the overlapping entries that arrive together, exactly one is saved" {
+  with_server(() => {
+    (instructors, town) = ([add_instructor("Ivy"), add_instructor("Jon")], add_town())
+    learners = [add_learner("Ann"), add_learner("Bo")]
+    shares_learner = each(true, false)
+    statuses = tasks.map_index(4, i => {
+      (instructor, learner) = if shares_learner { (i % 2, 0) } else { (0, i % 2) }
+      record(instructors[instructor], learners[learner], town, "01T09:0{i}", "01T10:00").status()
+    })
+
+    expect statuses.sorted() == [201, 409, 409, 409]
+    expect test_db.rows("select id from lesson").size == 1
+  })
+}
