@@ -8,15 +8,15 @@ import server/http { Created }
 import server/verbs { Verbs }
 import ./access { Instructor, User }
 import ./lesson_time
+import ./lesson_views { LessonView }
 import ./stretches { Stretch }
 
 pub fn add_routes(edit router: http.Router<Text>) { router.change("POST /lessons", record_lesson) }
 
 data NewLesson is Json { learner_id: Int, location_id: Int, starts_at: Moment, ends_at: Moment }
 data StretchRow is Row { location_id: Int, stretch: Stretch }
-data Recorded is Json { id: Int }
 
-fn record_lesson(instructor: Instructor, edit tx: Tx, new: NewLesson) -> Created<Recorded> {
+fn record_lesson(instructor: Instructor, edit tx: Tx, new: NewLesson) -> Created<LessonView> {
   user = instructor.user
   learner = tx.one<Int>(
     "select id from {access.visible_accounts(user)} where id = {new.learner_id} and role = 'learner'"
@@ -35,7 +35,7 @@ fn record_lesson(instructor: Instructor, edit tx: Tx, new: NewLesson) -> Created
 
   rows = parts.map(stretch => StretchRow { location_id: new.location_id, stretch })
   _ = tx.insert_all(access.stretches_of(user).under_parent(id), rows)
-  Created(Recorded { id })
+  Created(lesson_views.show_lesson(user, edit tx, id))
 }
 
 fn local_stretches(edit tx: Tx, new: NewLesson) -> List<Stretch> {

@@ -12,6 +12,7 @@ import server/http
 import ./access { Role }
 import ./accounts
 import ./database
+import ./lesson_views
 import ./lessons
 import ./locations
 
@@ -19,6 +20,7 @@ fn add_routes(edit router: http.Router<Text>) {
   accounts.add_routes(edit router)
   locations.add_routes(edit router)
   lessons.add_routes(edit router)
+  lesson_views.add_routes(edit router)
   router.health("/healthz", () => true)
 }
 

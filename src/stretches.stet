@@ -4,6 +4,7 @@ import sql { Row }
 import time { Date }
 import zone { Zone }
 import ./clock_time { ClockTime, minutes_per_day }
+import ./sun { Sun }
 
 // A part of a lesson that lies within one date, and in which the clocks didn't change. So its
 // length on the local clock is the time that really passed.
@@ -13,6 +14,18 @@ pub data Stretch { date: Date, start_time: ClockTime, end_time: ClockTime }
 pub Stretch is Json, Row
 
 pub fn Stretch.minutes(self) -> Int { @end_time.minute - @start_time.minute }
+
+pub data Minutes { day: Size = 0, night: Size = 0 }
+
+// `sun` has the times for this stretch's date, at its lesson's location.
+pub fn Stretch.day_and_night(self, sun: Sun) -> Minutes {
+  spec driven = range_list(@start_time.minute, @end_time.minute)
+  claim result.night == driven.count(minute => sun.is_down_at(minute))
+  claim result.day + result.night == driven.size
+
+  night = sun.night_minutes(@start_time.minute, @end_time.minute)
+  Minutes { day: @minutes() - night, night }
+}
 
 // What the local clock and calendar show as one minute of a lesson begins.
 data Reading { date: Date, minute: Int } where 0 <= minute < minutes_per_day
