@@ -149,3 +149,15 @@ Stretches is tables.OfParent {
 pub fn stretches_of(user: User) -> sql.Writable<Stretches, sql.Children> {
   Stretches.under(lessons_of(user).as_parents()).writable()
 }
+
+pub type Signatures {}
+
+Signatures is tables.OfParent {
+  name = "signature"
+  Parent = Lessons
+  parent_column = "lesson_id"
+}
+
+pub fn signatures_of(user: User) -> sql.Writable<Signatures, sql.Children> {
+  Signatures.under(lessons_of(user).as_parents()).writable()
+}

@@ -1,5 +1,6 @@
 // The tables, and the rules that the database itself enforces.
 import server/db
+import server/db_rules
 import server/idempotency_sql
 
 pub type Migrations {}
@@ -82,6 +83,38 @@ pub Migrations is db.Schema {
           end_time time not null check (end_time > start_time),
           foreign key (location_id, date) references sun_time);
         create index stretch_by_lesson on stretch (lesson_id)
+        """,
+    ),
+    db.step(
+      "create_signature",
+      """
+        create table signature (
+          lesson_id bigint not null references lesson,
+          signer_id bigint not null references account,
+          signed_at timestamptz not null default now(),
+          primary key (lesson_id, signer_id))
+        """,
+    ),
+    db_rules.on_insert(
+      "signer_took_part",
+      "signature",
+      """
+        exists (select 1 from lesson
+          where id = new.lesson_id and new.signer_id in (learner_id, instructor_id))
+        """,
+    ),
+
+    // What people have signed stays as they saw it.
+    db_rules.on_update("signature_is_final", "signature", "false"),
+    db_rules.on_delete("signature_is_kept", "signature", "false"),
+    db_rules.on_update("stretch_is_final", "stretch", "false"),
+    db_rules.on_delete("stretch_is_kept", "stretch", "false"),
+    db_rules.on_update(
+      "lesson_is_final",
+      "lesson",
+      """
+        (new.learner_id, new.instructor_id, new.location_id, new.starts_at, new.ends_at)
+          = (old.learner_id, old.instructor_id, old.location_id, old.starts_at, old.ends_at)
         """,
     ),
   ]

@@ -9,6 +9,7 @@ import server/owned
 import server/row_ids { Id }
 import server/verbs { Verbs }
 import ./access { Lessons, User }
+import ./standing { Standing, Status }
 import ./stretches { Stretch }
 import ./sun { Sun }
 
@@ -17,7 +18,7 @@ pub fn add_routes(edit router: http.Router<Text>) {
   router.query("GET /lessons/:id", show_lesson)
 }
 
-pub data Lesson is Json, Row {
+pub data Details is Json, Row {
   id: Id<Lessons>,
   learner_id: Int,
   instructor_id: Int,
@@ -27,17 +28,47 @@ pub data Lesson is Json, Row {
   recorded_at: Moment,
 }
 
-// The minutes are those that were driven, before any cap.
-pub data Part is Json { stretch: format.Flat<Stretch>, day_minutes: Int, night_minutes: Int }
-pub data LessonView is Json { lesson: format.Flat<Lesson>, parts: List<Part> }
+pub data Lesson is Row { details: Details, standing: Standing }
+
+// The lessons that this user may see, each with the signatures of its own two people.
+pub fn visible_lessons(user: User) -> sql.Rows<Lesson> {
+  signatures = access.signatures_of(user)
+  """
+    select lesson.id, learner_id, instructor_id, location_id, starts_at, ends_at, recorded_at,
+      by_instructor.signed_at as instructor_signed_at, by_learner.signed_at as learner_signed_at
+    from {access.lessons_of(user)}
+    left join {signatures} by_instructor
+      on by_instructor.lesson_id = lesson.id and by_instructor.signer_id = instructor_id
+    left join {signatures} by_learner
+      on by_learner.lesson_id = lesson.id and by_learner.signer_id = learner_id
+    """
+}
 
 // Someone else's lesson gets 404, as if it didn't exist.
+pub fn find_lesson(edit tx: Tx, user: User, id: Int) -> Lesson {
+  error.found(tx.one<Lesson>("select * from {visible_lessons(user)} where id = {id}"))
+}
+
+// The minutes are those that were driven, before any cap.
+pub data Part is Json { stretch: format.Flat<Stretch>, day_minutes: Int, night_minutes: Int }
+
+pub data LessonView is Json {
+  details: format.Flat<Details>,
+  status: Status,
+  standing: format.Flat<Standing>,
+  parts: List<Part>,
+}
+
 pub fn show_lesson(user: User, edit tx: Tx, id: Int) -> LessonView {
-  lesson = error.found(tx.find<Lesson>(access.lessons_of(user), id))
+  lesson = find_lesson(edit tx, user, id)
   views(edit tx, user, [lesson])[0]
 }
 
-data Filter is http.Query { learner_id: Int? = none, instructor_id: Int? = none }
+data Filter is http.Query {
+  learner_id: Int? = none,
+  instructor_id: Int? = none,
+  status: Status? = none,
+}
 
 fn list_lessons(
   user: User,
@@ -45,12 +76,21 @@ fn list_lessons(
   filter: Filter,
   paging: owned.Wanted<100>,
 ) -> Page<LessonView> {
-  var lessons = access.lessons_of(user)
+  var lessons = visible_lessons(user)
   if filter.learner_id is some(id) { lessons = lessons.where("learner_id = {id}") }
   if filter.instructor_id is some(id) { lessons = lessons.where("instructor_id = {id}") }
+  if filter.status is some(status) { lessons = lessons.where(has_status(status)) }
 
   page = tx.page<Lesson>(lessons, "starts_at desc, id desc", paging.page())
   Page { items: views(edit tx, user, page.items), next: page.next }
+}
+
+// This is `Standing.status`, for the database to filter by.
+fn has_status(status: Status) -> sql.Where<Lesson> {
+  match status {
+    :pending => "instructor_signed_at is null or learner_signed_at is null"
+    :cosigned => "instructor_signed_at is not null and learner_signed_at is not null"
+  }
 }
 
 data PartRow is Row { lesson_id: Id<Lessons>, stretch: Stretch, sun: Sun }
@@ -59,12 +99,14 @@ fn views(edit tx: Tx, user: User, lessons: [Lesson]) -> List<LessonView> {
   rows = tx.all<PartRow>("""
     select lesson_id, date, start_time, end_time, sunrise, sunset
     from {access.stretches_of(user)} join {access.sun_times()} using (location_id, date)
-    where lesson_id = any({lessons.map(lesson => lesson.id)})
+    where lesson_id = any({lessons.map(lesson => lesson.details.id)})
     order by stretch.id
     """)
   lessons.map(lesson => LessonView {
-    lesson: format.Flat(lesson),
-    parts: rows.filter(row => row.lesson_id == lesson.id).map(row => part_of(row)),
+    details: format.Flat(lesson.details),
+    status: lesson.standing.status(),
+    standing: format.Flat(lesson.standing),
+    parts: rows.filter(row => row.lesson_id == lesson.details.id).map(row => part_of(row)),
   })
 }
 

@@ -1,4 +1,4 @@
-// The routes that record lessons.
+// The routes that record and sign lessons.
 import error
 import json { Json }
 import sql { Row }
@@ -11,7 +11,10 @@ import ./lesson_time
 import ./lesson_views { LessonView }
 import ./stretches { Stretch }
 
-pub fn add_routes(edit router: http.Router<Text>) { router.change("POST /lessons", record_lesson) }
+pub fn add_routes(edit router: http.Router<Text>) {
+  router.change("POST /lessons", record_lesson)
+  router.change("POST /lessons/:id/sign", sign_lesson)
+}
 
 data NewLesson is Json { learner_id: Int, location_id: Int, starts_at: Moment, ends_at: Moment }
 data StretchRow is Row { location_id: Int, stretch: Stretch }
@@ -74,4 +77,18 @@ fn overlap_error(edit tx: Tx, instructor: User, new: NewLesson) -> error.Error {
   }
 
   error.conflict("The learner was in another lesson then.", code: "learner_busy")
+}
+
+// Signing again changes nothing, so the first signature keeps its time.
+fn sign_lesson(user: User, edit tx: Tx, id: Int) -> LessonView {
+  details = lesson_views.find_lesson(edit tx, user, id).details
+  if user.id != details.learner_id and user.id != details.instructor_id {
+    fail error.forbidden("Only a lesson's own instructor and learner can sign it.")
+  }
+
+  tx.execute("""
+    insert into {access.signatures_of(user).under_parent(id)} (signer_id) values ({user.id})
+    on conflict (lesson_id, signer_id) do nothing
+    """)
+  lesson_views.show_lesson(user, edit tx, id)
 }

@@ -1,8 +1,10 @@
 import keys
 import tasks
-import server/scenarios
+import server/scenarios { wait }
 import server/test_db
-import ./school { Person, add_instructor, add_learner, add_town, admin, record, with_server }
+import ./school {
+  Person, add_instructor, add_learner, add_town, admin, cosign, record, sign, with_server,
+}
 
 with scenarios
 with Keys, keys.KeyChecks = school.fake_keys()
@@ -69,5 +71,44 @@ test "of the overlapping entries that arrive together, exactly one is saved" {
 
     expect statuses.sorted() == [201, 409, 409, 409]
     expect test_db.rows("select id from lesson").size == 1
+  })
+}
+
+test "a lesson is cosigned once both have signed, in either order" {
+  with_server(() => {
+    (ivy, ann) = (add_instructor("Ivy"), add_learner("Ann"))
+    recorded = record(ivy, ann, add_town(), "01T09:00", "01T10:00")
+    expect recorded.text_at("status") == "pending"
+    expect recorded.json_at("instructor_signed_at") == "null"
+
+    (first, second) = if each(true, false) { (ivy, ann) } else { (ann, ivy) }
+    once = sign(first, 1)
+    wait(1m)
+    expect once.text_at("status") == "pending" and sign(first, 1).body == once.body
+    expect second.client.get("/lessons?status=pending").int_at("items.size") == 1
+    expect second.client.get("/lessons?status=cosigned").int_at("items.size") == 0
+
+    expect sign(second, 1).text_at("status") == "cosigned"
+    expect second.client.get("/lessons?status=pending").int_at("items.size") == 0
+    expect second.client.get("/lessons?status=cosigned").int_at("items.size") == 1
+  })
+}
+
+test "nobody else can sign a lesson, not even an administrator" {
+  with_server(() => {
+    _ = record(add_instructor("Ivy"), add_learner("Ann"), add_town(), "01T09:00", "01T10:00")
+    expect sign(add_learner("Bo"), 1).status() == 404
+    expect sign(add_instructor("Jon"), 1).status() == 404
+    expect admin().post("/lessons/1/sign", "").status() == 403
+    expect test_db.rows("select signer_id from signature").is_empty()
+  })
+}
+
+test "two signatures that arrive together are both kept" {
+  with_server(() => {
+    people = [add_instructor("Ivy"), add_learner("Ann")]
+    _ = record(people[0], people[1], add_town(), "01T09:00", "01T10:00")
+    expect tasks.map_index(4, i => sign(people[i % 2], 1).status()) == [200, 200, 200, 200]
+    expect admin().get("/lessons/1").text_at("status") == "cosigned"
   })
 }

@@ -70,3 +70,15 @@ pub fn record(instructor: Person, learner: Person, location: Int, from: Str, to:
     .put("ends_at", timestamp(to))
   instructor.client.post("/lessons", body.finish())
 }
+
+pub fn sign(person: Person, lesson: Int) -> Reply {
+  person.client.post("/lessons/{lesson}/sign", "")
+}
+
+// Records a lesson, has both people sign it, and returns its id.
+pub fn cosign(instructor: Person, learner: Person, location: Int, from: Str, to: Str) -> Int {
+  id = record(instructor, learner, location, from, to).int_at("id")
+  _ = sign(instructor, id)
+  expect sign(learner, id).text_at("status") == "cosigned"
+  id
+}
