@@ -53,16 +53,20 @@ pub Migrations is db.Schema {
           starts_at timestamptz not null,
           ends_at timestamptz not null check (ends_at > starts_at),
           recorded_at timestamptz not null default now(),
+          voided_at timestamptz,
+          voided_by bigint references account,
+          void_reason text,
+          check (num_nulls(voided_at, voided_by, void_reason) in (0, 3)),
           learner_role text not null generated always as ('learner') stored,
           instructor_role text not null generated always as ('instructor') stored,
           foreign key (learner_role, learner_id) references account (role, id),
           foreign key (instructor_role, instructor_id) references account (role, id),
           constraint learner_in_one_lesson exclude using gist (
             int8range(learner_id, learner_id, '[]') with &&,
-            tstzrange(starts_at, ends_at) with &&),
+            tstzrange(starts_at, ends_at) with &&) where (voided_at is null),
           constraint instructor_in_one_lesson exclude using gist (
             int8range(instructor_id, instructor_id, '[]') with &&,
-            tstzrange(starts_at, ends_at) with &&));
+            tstzrange(starts_at, ends_at) with &&) where (voided_at is null));
         create index lesson_by_learner on lesson (learner_id, starts_at, id);
         create index lesson_by_instructor on lesson (instructor_id, starts_at, id);
         create index lesson_by_time on lesson (starts_at, id)
@@ -115,6 +119,16 @@ pub Migrations is db.Schema {
       """
         (new.learner_id, new.instructor_id, new.location_id, new.starts_at, new.ends_at)
           = (old.learner_id, old.instructor_id, old.location_id, old.starts_at, old.ends_at)
+        """,
+    ),
+    db_rules.on_update("void_is_final", "lesson", "old.voided_at is null"),
+    db_rules.on_update(
+      "only_admin_voids_cosigned",
+      "lesson",
+      """
+        new.voided_at is null
+          or (select count(*) from signature where lesson_id = new.id) < 2
+          or exists (select 1 from account where id = new.voided_by and role = 'admin')
         """,
     ),
   ]

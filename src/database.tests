@@ -29,3 +29,15 @@ test "the database keeps a signed lesson as it was signed" {
     expect refusal_of("insert into signature values (1, 1)").contains("signer_took_part")
   })
 }
+
+test "the database lets only an administrator void a cosigned lesson, and nobody undo that" {
+  with_server(() => {
+    ivy = add_instructor("Ivy")
+    _ = cosign(ivy, add_learner("Ann"), add_town(), "01T09:00", "01T10:00")
+    void: Sql = "update lesson set voided_at = now(), void_reason = 'x', voided_by ="
+    expect refusal_of("{void} {ivy.id}").contains("only_admin_voids_cosigned")
+    expect refusal_of("{void} 1") == "accepted"
+    expect refusal_of("update lesson set voided_at = null, void_reason = null, voided_by = null")
+      .contains("void_is_final")
+  })
+}

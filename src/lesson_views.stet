@@ -18,7 +18,7 @@ pub fn add_routes(edit router: http.Router<Text>) {
   router.query("GET /lessons/:id", show_lesson)
 }
 
-pub data Details is Json, Row {
+pub data Details is Row {
   id: Id<Lessons>,
   learner_id: Int,
   instructor_id: Int,
@@ -26,7 +26,11 @@ pub data Details is Json, Row {
   starts_at: Moment,
   ends_at: Moment,
   recorded_at: Moment,
+  voided_by: Int?,
+  void_reason: Text?,
 }
+
+pub Details is Json { writes_null = true }
 
 pub data Lesson is Row { details: Details, standing: Standing }
 
@@ -35,6 +39,7 @@ pub fn visible_lessons(user: User) -> sql.Rows<Lesson> {
   signatures = access.signatures_of(user)
   """
     select lesson.id, learner_id, instructor_id, location_id, starts_at, ends_at, recorded_at,
+      voided_at, voided_by, void_reason,
       by_instructor.signed_at as instructor_signed_at, by_learner.signed_at as learner_signed_at
     from {access.lessons_of(user)}
     left join {signatures} by_instructor
@@ -88,8 +93,9 @@ fn list_lessons(
 // This is `Standing.status`, for the database to filter by.
 fn has_status(status: Status) -> sql.Where<Lesson> {
   match status {
-    :pending => "instructor_signed_at is null or learner_signed_at is null"
-    :cosigned => "instructor_signed_at is not null and learner_signed_at is not null"
+    :pending => "voided_at is null and num_nulls(instructor_signed_at, learner_signed_at) > 0"
+    :cosigned => "voided_at is null and num_nulls(instructor_signed_at, learner_signed_at) = 0"
+    :void => "voided_at is not null"
   }
 }
 

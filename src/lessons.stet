@@ -1,4 +1,5 @@
-// The routes that record and sign lessons.
+// The routes that record, sign and void lessons. A lesson is never edited. To correct one, it's
+// voided and recorded again, and both people sign the new one.
 import error
 import json { Json }
 import sql { Row }
@@ -14,6 +15,7 @@ import ./stretches { Stretch }
 pub fn add_routes(edit router: http.Router<Text>) {
   router.change("POST /lessons", record_lesson)
   router.change("POST /lessons/:id/sign", sign_lesson)
+  router.change("POST /lessons/:id/void", void_lesson)
 }
 
 data NewLesson is Json { learner_id: Int, location_id: Int, starts_at: Moment, ends_at: Moment }
@@ -69,7 +71,7 @@ fn check_sun_times(edit tx: Tx, location_id: Int, parts: [Stretch]) {
 fn overlap_error(edit tx: Tx, instructor: User, new: NewLesson) -> error.Error {
   own_lesson = tx.one<Int>("""
     select id from {access.lessons_of(instructor)}
-    where starts_at < {new.ends_at} and ends_at > {new.starts_at}
+    where voided_at is null and starts_at < {new.ends_at} and ends_at > {new.starts_at}
     order by starts_at limit 1
     """)
   if own_lesson is some(id) {
@@ -81,10 +83,12 @@ fn overlap_error(edit tx: Tx, instructor: User, new: NewLesson) -> error.Error {
 
 // Signing again changes nothing, so the first signature keeps its time.
 fn sign_lesson(user: User, edit tx: Tx, id: Int) -> LessonView {
-  details = lesson_views.find_lesson(edit tx, user, id).details
-  if user.id != details.learner_id and user.id != details.instructor_id {
+  lesson = lesson_views.find_lesson(edit tx, user, id)
+  if user.id != lesson.details.learner_id and user.id != lesson.details.instructor_id {
     fail error.forbidden("Only a lesson's own instructor and learner can sign it.")
   }
+
+  if lesson.standing.status() == :void { fail void_error() }
 
   tx.execute("""
     insert into {access.signatures_of(user).under_parent(id)} (signer_id) values ({user.id})
@@ -92,3 +96,29 @@ fn sign_lesson(user: User, edit tx: Tx, id: Int) -> LessonView {
     """)
   lesson_views.show_lesson(user, edit tx, id)
 }
+
+type Reason = Text
+  where not it.is_blank() and it.char_count() <= 1000, "must have 1 to 1000 characters"
+
+data Voiding is Json { reason: Reason }
+
+// Until both have signed, either person may void a lesson, so a learner can clear a false entry
+// that blocks their time. After that it takes an administrator.
+fn void_lesson(user: User, edit tx: Tx, id: Int, voiding: Voiding) -> LessonView {
+  match lesson_views.find_lesson(edit tx, user, id).standing.status() {
+    :pending => {}
+    :cosigned => if user.role != :admin {
+      fail error.forbidden("Only an administrator can void a cosigned lesson.", code: "cosigned")
+    }
+    :void => fail void_error()
+  }
+
+  tx.must_change("""
+    update {access.lessons_of(user)}
+    set voided_at = now(), voided_by = {user.id}, void_reason = {voiding.reason}
+    where id = {id}
+    """)
+  lesson_views.show_lesson(user, edit tx, id)
+}
+
+fn void_error() -> error.Error { error.conflict("That lesson has been voided.", code: "void") }

@@ -3,7 +3,7 @@ import tasks
 import server/scenarios { wait }
 import server/test_db
 import ./school {
-  Person, add_instructor, add_learner, add_town, admin, cosign, record, sign, with_server,
+  Person, add_instructor, add_learner, add_town, admin, cosign, record, sign, void, with_server,
 }
 
 with scenarios
@@ -64,10 +64,10 @@ test "of the overlapping entries that arrive together, exactly one is saved" {
     (instructors, town) = ([add_instructor("Ivy"), add_instructor("Jon")], add_town())
     learners = [add_learner("Ann"), add_learner("Bo")]
     shares_learner = each(true, false)
-    statuses = tasks.map_index(4, i => {
+    statuses = simulate(only: [], () => tasks.map_index(4, i => {
       (instructor, learner) = if shares_learner { (i % 2, 0) } else { (0, i % 2) }
       record(instructors[instructor], learners[learner], town, "01T09:0{i}", "01T10:00").status()
-    })
+    }))
 
     expect statuses.sorted() == [201, 409, 409, 409]
     expect test_db.rows("select id from lesson").size == 1
@@ -110,5 +110,50 @@ test "two signatures that arrive together are both kept" {
     _ = record(people[0], people[1], add_town(), "01T09:00", "01T10:00")
     expect tasks.map_index(4, i => sign(people[i % 2], 1).status()) == [200, 200, 200, 200]
     expect admin().get("/lessons/1").text_at("status") == "cosigned"
+  })
+}
+
+test "either person may void a pending lesson, and its correction needs new signatures" {
+  with_server(() => {
+    (ivy, ann, town) = (add_instructor("Ivy"), add_learner("Ann"), add_town())
+    _ = record(ivy, ann, town, "01T09:00", "01T12:00")
+    _ = sign(ivy, 1)
+    expect void(add_learner("Bo").client, 1).status() == 404
+    expect ann.client.post("/lessons/1/void", `{"reason":""}`).status() == 400
+
+    voider = if each(true, false) { ivy } else { ann }
+    voided = void(voider.client, 1)
+    expect voided.text_at("status") == "void" and voided.int_at("voided_by") == voider.id
+    expect voided.text_at("void_reason") == "Wrong time"
+    expect sign(ann, 1).text_at("code") == "void" and void(admin(), 1).text_at("code") == "void"
+
+    corrected = record(ivy, ann, town, "01T09:00", "01T10:00")
+    expect corrected.json_at("instructor_signed_at") == "null"
+    expect ann.client.get("/lessons?status=void").body == "\{\"items\":[{voided.body}]}"
+    expect ann.client.get("/lessons?status=pending").body == "\{\"items\":[{corrected.body}]}"
+  })
+}
+
+test "only an administrator voids a cosigned lesson" {
+  with_server(() => {
+    (ivy, ann) = (add_instructor("Ivy"), add_learner("Ann"))
+    id = cosign(ivy, ann, add_town(), "01T09:00", "01T10:00")
+    expect void(ivy.client, id).status() == 403 and void(ann.client, id).status() == 403
+    expect void(admin(), id).text_at("status") == "void"
+    expect admin().get("/lessons?status=cosigned").int_at("items.size") == 0
+  })
+}
+
+test "when the last signature and a void arrive together, only one of them succeeds" {
+  with_server(() => {
+    (ivy, ann) = (add_instructor("Ivy"), add_learner("Ann"))
+    _ = record(ivy, ann, add_town(), "01T09:00", "01T10:00")
+    _ = sign(ivy, 1)
+    statuses = simulate(only: [], () => {
+      tasks.map_index(2, i => (if i == 0 { sign(ann, 1) } else { void(ivy.client, 1) }).status())
+    })
+
+    is_cosigned = admin().get("/lessons/1").text_at("status") == "cosigned"
+    expect statuses == if is_cosigned { [200, 403] } else { [409, 200] }
   })
 }

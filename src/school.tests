@@ -75,6 +75,10 @@ pub fn sign(person: Person, lesson: Int) -> Reply {
   person.client.post("/lessons/{lesson}/sign", "")
 }
 
+pub fn void(client: TestClient, lesson: Int) -> Reply {
+  client.post("/lessons/{lesson}/void", `{"reason":"Wrong time"}`)
+}
+
 // Records a lesson, has both people sign it, and returns its id.
 pub fn cosign(instructor: Person, learner: Person, location: Int, from: Str, to: Str) -> Int {
   id = record(instructor, learner, location, from, to).int_at("id")
