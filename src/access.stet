@@ -80,10 +80,11 @@ pub Accounts is row_ids.Table {
   fn column() -> row_ids.Column { Accounts.whole().ids_in("id") }
 }
 
-// Everyone sees their own account. An instructor also sees the learners, to record their lessons.
+// Everyone sees their own account. An instructor also sees the learners, to record their lessons,
+// and a learner sees the instructors, to know whose lesson they're signing.
 pub fn visible_accounts(user: User) -> sql.Rows<Accounts> {
   match user.role {
-    :learner => Accounts.rows().where("id = {user.id}").read_only()
+    :learner => Accounts.rows().where("id = {user.id} or role = 'instructor'").read_only()
     :instructor => Accounts.rows().where("id = {user.id} or role = 'learner'").read_only()
     :admin => Accounts.rows().read_only()
   }

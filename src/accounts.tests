@@ -47,11 +47,11 @@ fn names_listed(client: TestClient, query: Str = "") -> List<Text> {
   List.filled_by(page.int_at("items.size"), i => page.text_at("items.{i}.name"))
 }
 
-test "a learner sees only their own account, and an instructor also sees the learners" {
+test "learners and instructors see each other, but not their peers" {
   with_server(() => {
     (ann, ivy) = (add_learner("Ann"), add_instructor("Ivy"))
     _ = (add_learner("Bo"), add_instructor("Jon"))
-    expect names_listed(ann.client) == ["Ann"]
+    expect names_listed(ann.client) == ["Ann", "Ivy", "Jon"]
     expect names_listed(ivy.client) == ["Ann", "Ivy", "Bo"]
     expect names_listed(ivy.client, "?role=instructor") == ["Ivy"]
     expect names_listed(admin(), "?role=instructor") == ["Ivy", "Jon"]
