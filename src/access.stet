@@ -92,7 +92,7 @@ pub fn visible_accounts(user: User) -> sql.Rows<Accounts> {
 
 pub fn accounts_for_admin(_: Admin) -> sql.Writable<Accounts, sql.Everyone> { Accounts.rows() }
 
-// ## Locations
+// ## Locations and requirements
 // Anyone may read these, and only an administrator changes them.
 
 pub type Locations {}
@@ -115,6 +115,15 @@ SunTimes is tables.Shared { name = "sun_time" }
 
 pub fn sun_times() -> sql.Rows<SunTimes> { SunTimes.rows().read_only() }
 pub fn sun_times_for_admin(_: Admin) -> sql.Writable<SunTimes, sql.Everyone> { SunTimes.rows() }
+
+pub type RequirementsRow {}
+RequirementsRow is tables.Shared { name = "requirements" }
+
+pub fn requirements() -> sql.Rows<RequirementsRow> { RequirementsRow.rows().read_only() }
+
+pub fn requirements_for_admin(_: Admin) -> sql.Writable<RequirementsRow, sql.Everyone> {
+  RequirementsRow.rows()
+}
 
 // ## Lessons
 

@@ -131,5 +131,15 @@ pub Migrations is db.Schema {
           or exists (select 1 from account where id = new.voided_by and role = 'admin')
         """,
     ),
+    db.step(
+      "create_requirements",
+      """
+        create table requirements (
+          is_only_row boolean primary key default true check (is_only_row),
+          total_hours integer not null,
+          night_hours integer not null check (night_hours between 0 and total_hours),
+          daily_cap_minutes integer not null check (daily_cap_minutes between 1 and 1440))
+        """,
+    ),
   ]
 }

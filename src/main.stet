@@ -12,6 +12,7 @@ import server/http
 import ./access { Role }
 import ./accounts
 import ./database
+import ./requirements
 import ./lesson_views
 import ./lessons
 import ./locations
@@ -21,6 +22,7 @@ fn add_routes(edit router: http.Router<Text>) {
   locations.add_routes(edit router)
   lessons.add_routes(edit router)
   lesson_views.add_routes(edit router)
+  requirements.add_routes(edit router)
   router.health("/healthz", () => true)
 }
 

@@ -86,3 +86,8 @@ pub fn cosign(instructor: Person, learner: Person, location: Int, from: Str, to:
   expect sign(learner, id).text_at("status") == "cosigned"
   id
 }
+
+pub fn set_requirements(total_hours: Int, night_hours: Int, cap: Int) -> Reply {
+  body = json.object().put("total_hours", total_hours).put("night_hours", night_hours)
+  admin().put("/requirements", body.put("daily_cap_minutes", cap).finish())
+}
