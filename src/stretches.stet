@@ -15,7 +15,7 @@ pub Stretch is Json, Row
 
 pub fn Stretch.minutes(self) -> Int { @end_time.minute - @start_time.minute }
 
-pub data Minutes { day: Size = 0, night: Size = 0 }
+pub data Minutes is Json { day: Size = 0, night: Size = 0 }
 
 // `sun` has the times for this stretch's date, at its lesson's location.
 pub fn Stretch.day_and_night(self, sun: Sun) -> Minutes {

@@ -1,0 +1,111 @@
+// Turns a learner's lessons into credit. Credit is never stored, so it can't fall behind a
+// signature, a void, a corrected sunset or a new cap.
+import json { Json }
+import sql { Row }
+import time { Date }
+import ./requirements { DailyCap }
+import ./standing { Standing }
+import ./stretches { Minutes, Stretch }
+import ./sun { Sun }
+
+// A stretch of one of the learner's lessons, with the sun's times where and when it took place.
+pub data Entry is Row { standing: Standing, stretch: Stretch, sun: Sun }
+
+pub data DateCredit is Json { date: Date, driven: Minutes, credited: Minutes }
+
+// Returns the credit for each date that has a cosigned lesson, in the order of `entries`.
+pub fn by_date(entries: [Entry], cap: DailyCap) -> List<DateCredit> {
+  // A date earns all that was driven on it, up to the cap, and night minutes are the last to be
+  // cut.
+  claim every row in result {
+    row.credited.night == min(night_driven(entries, row.date), cap)
+      and row.credited.day + row.credited.night == min(all_driven(entries, row.date), cap)
+  }
+
+  // No date gets around the cap by being listed twice, and no cosigned lesson is left out.
+  claim every i in 0..result.size {
+    every j in 0..i { result[i].date != result[j].date }
+  }
+
+  claim every entry in entries {
+    if is_signed_by_both(entry) {
+      any row in result { row.date == entry.stretch.date }
+    }
+  }
+
+  // Nobody is credited with more day or night than they drove.
+  claim every row in result {
+    row.credited.day <= row.driven.day and row.credited.night <= row.driven.night
+  }
+
+  claim every row in result {
+    row.driven.night == night_driven(entries, row.date)
+      and row.driven.day + row.driven.night == all_driven(entries, row.date)
+  }
+
+  driven_by_date(entries).entry_list().map(each => {
+    DateCredit { date: each.key, driven: each.value, credited: capped(each.value, cap) }
+  })
+}
+
+fn driven_by_date(entries: [Entry]) -> Map<Date, Minutes> {
+  claim every date: Date { has_driven(result, entries, date) }
+
+  var driven = Map<Date, Minutes>()
+  for at, entry in entries {
+    invariant every date: Date { has_driven(driven, entries[..at], date) }
+
+    if entry.standing.status() != :cosigned { continue }
+
+    minutes = entry.stretch.day_and_night(entry.sun)
+    edit sum = driven.get_or_insert(entry.stretch.date, Minutes {})
+    sum.day += minutes.day
+    sum.night += minutes.night
+  }
+
+  driven
+}
+
+// Night minutes count toward both requirements, so keeping them first is best for the learner. It
+// also makes the result the same in whatever order the lessons were signed.
+fn capped(driven: Minutes, cap: DailyCap) -> Minutes {
+  night = min(driven.night, cap)
+  Minutes { day: min(driven.day, cap - night), night }
+}
+
+// ## What the claims mean
+
+spec fn is_signed_by_both(entry: Entry) -> Bool {
+  entry.standing.instructor_signed_at is not none
+    and entry.standing.learner_signed_at is not none
+    and entry.standing.voided_at is none
+}
+
+spec fn counts_on(entry: Entry, date: Date) -> Bool {
+  is_signed_by_both(entry) and entry.stretch.date == date
+}
+
+spec fn minutes_of(entry: Entry) -> [Int] {
+  range_list(entry.stretch.start_time.minute, entry.stretch.end_time.minute)
+}
+
+spec fn all_driven(entries: [Entry], date: Date) -> Int {
+  entries.sum(entry => if counts_on(entry, date) { minutes_of(entry).size } else { 0 })
+}
+
+spec fn night_driven(entries: [Entry], date: Date) -> Int {
+  entries.sum(entry => {
+    if counts_on(entry, date) {
+      minutes_of(entry).count(minute => entry.sun.is_down_at(minute))
+    } else {
+      0
+    }
+  })
+}
+
+spec fn has_driven(driven: Map<Date, Minutes>, entries: [Entry], date: Date) -> Bool {
+  minutes = driven.get(date) else Minutes {}
+  minutes.night == night_driven(entries, date)
+    and minutes.day + minutes.night == all_driven(entries, date)
+    and driven.has(date) == entries.any(entry => counts_on(entry, date))
+}
