@@ -90,6 +90,13 @@ pub fn visible_accounts(user: User) -> sql.Rows<Accounts> {
   }
 }
 
+// The learners whose hours this user may see. An instructor sees nobody's, since hours are made up
+// of other instructors' lessons too.
+pub fn learners_with_visible_hours(user: User) -> sql.Rows<Accounts> {
+  learners = Accounts.rows().where("role = 'learner'").read_only()
+  if user.role == :admin { learners } else { learners.where("id = {user.id}") }
+}
+
 pub fn accounts_for_admin(_: Admin) -> sql.Writable<Accounts, sql.Everyone> { Accounts.rows() }
 
 // ## Locations and requirements

@@ -3,7 +3,7 @@
 import json { Json }
 import sql { Row }
 import time { Date }
-import ./requirements { DailyCap }
+import ./requirements { DailyCap, Requirements }
 import ./standing { Standing }
 import ./stretches { Minutes, Stretch }
 import ./sun { Sun }
@@ -12,6 +12,43 @@ import ./sun { Sun }
 pub data Entry is Row { standing: Standing, stretch: Stretch, sun: Sun }
 
 pub data DateCredit is Json { date: Date, driven: Minutes, credited: Minutes }
+
+// The total is of day and night together.
+pub data Totals is Json {
+  day_minutes: Size,
+  night_minutes: Size,
+  total_minutes: Size,
+  night_minutes_lacking: Size,
+  total_minutes_lacking: Size,
+  is_complete: Bool,
+}
+
+pub fn totals(dates: [DateCredit], required: Requirements) -> Totals {
+  spec day = dates.sum(row => row.credited.day)
+  spec night = dates.sum(row => row.credited.night)
+  claim result.day_minutes == day and result.night_minutes == night
+  claim result.total_minutes == day + night
+  claim result.night_minutes_lacking == max(required.night_hours * 60 - night, 0)
+  claim result.total_minutes_lacking == max(required.total_hours * 60 - (day + night), 0)
+
+  // Nobody is told that they're done while they're a minute short, or kept waiting once they are.
+  claim result.is_complete
+    == (night >= required.night_hours * 60 and day + night >= required.total_hours * 60)
+
+  day_minutes = dates.sum(row => row.credited.day)
+  night_minutes = dates.sum(row => row.credited.night)
+  total_minutes = day_minutes + night_minutes
+  night_minutes_lacking = max(required.night_hours * 60 - night_minutes, 0)
+  total_minutes_lacking = max(required.total_hours * 60 - total_minutes, 0)
+  Totals {
+    day_minutes,
+    night_minutes,
+    total_minutes,
+    night_minutes_lacking,
+    total_minutes_lacking,
+    is_complete: night_minutes_lacking == 0 and total_minutes_lacking == 0,
+  }
+}
 
 // Returns the credit for each date that has a cosigned lesson, in the order of `entries`.
 pub fn by_date(entries: [Entry], cap: DailyCap) -> List<DateCredit> {

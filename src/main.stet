@@ -12,6 +12,7 @@ import server/http
 import ./access { Role }
 import ./accounts
 import ./database
+import ./hours
 import ./requirements
 import ./lesson_views
 import ./lessons
@@ -23,6 +24,7 @@ fn add_routes(edit router: http.Router<Text>) {
   lessons.add_routes(edit router)
   lesson_views.add_routes(edit router)
   requirements.add_routes(edit router)
+  hours.add_routes(edit router)
   router.health("/healthz", () => true)
 }
 

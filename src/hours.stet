@@ -1,0 +1,58 @@
+// The route that shows a learner's hours.
+import error
+import format
+import json { Json }
+import sql { Row }
+import server/db { Tx }
+import server/http
+import server/verbs { Verbs }
+import ./access { User }
+import ./credit { DateCredit, Entry, Totals }
+import ./lesson_views
+import ./requirements { Requirements }
+
+pub fn add_routes(edit router: http.Router<Text>) {
+  router.query("GET /learners/:id/hours", show_hours)
+}
+
+pub data Learner is Json, Row { id: Int, name: Text }
+
+data HoursView is Json {
+  learner: Learner,
+  requirements: Requirements,
+  totals: format.Flat<Totals>,
+  dates: List<DateCredit>,
+}
+
+fn show_hours(user: User, edit tx: Tx, id: Int) -> HoursView {
+  learner = error.found(tx.find<Learner>(access.learners_with_visible_hours(user), id))
+  required = requirements.current(edit tx)
+  entries = entries_by_learner(edit tx, user, [id]).get(id) else []
+  dates = credit.by_date(entries, required.daily_cap_minutes)
+  HoursView {
+    learner,
+    requirements: required,
+    totals: format.Flat(credit.totals(dates, required)),
+    dates,
+  }
+}
+
+data EntryRow is Row { learner_id: Int, entry: Entry }
+
+// Returns each learner's entries in order of date. A learner who has no lessons is left out.
+pub fn entries_by_learner(edit tx: Tx, user: User, learner_ids: [Int]) -> Map<Int, List<Entry>> {
+  rows = tx.all<EntryRow>("""
+    select learner_id, instructor_signed_at, learner_signed_at, voided_at,
+      stretch.date, start_time, end_time, sunrise, sunset
+    from {lesson_views.visible_lessons(user)} lesson
+    join {access.stretches_of(user)} on stretch.lesson_id = lesson.id
+    join {access.sun_times()}
+      on sun_time.location_id = lesson.location_id and sun_time.date = stretch.date
+    where learner_id = any({learner_ids})
+    order by stretch.date
+    """)
+
+  var entries = Map<Int, List<Entry>>()
+  for row in rows { entries.get_or_insert(row.learner_id, []).push(row.entry) }
+  entries
+}

@@ -1,0 +1,86 @@
+import keys
+import server/scenarios
+import ./school {
+  Person, add_instructor, add_learner, add_town, admin, cosign, record, set_requirements, sign,
+  supply_sun, void, with_server,
+}
+
+with scenarios
+with Keys, keys.KeyChecks = school.fake_keys()
+
+fn day_and_night(learner: Person) -> (Int, Int) {
+  hours = learner.client.get("/learners/{learner.id}/hours")
+  (hours.int_at("day_minutes"), hours.int_at("night_minutes"))
+}
+
+test "a lesson earns credit from its second signature until it's voided" {
+  with_server(() => {
+    (ivy, ann) = (add_instructor("Ivy"), add_learner("Ann"))
+    _ = set_requirements(50, 10, 120)
+    id = record(ivy, ann, add_town(), "01T17:15", "01T18:15").int_at("id")
+    expect day_and_night(ann) == (0, 0)
+
+    (first, second) = if each(true, false) { (ivy, ann) } else { (ann, ivy) }
+    _ = (sign(first, id), sign(first, id))
+    expect day_and_night(ann) == (0, 0)
+    _ = sign(second, id)
+    expect day_and_night(ann) == (45, 15)
+    _ = void(admin(), id)
+    expect day_and_night(ann) == (0, 0)
+  })
+}
+
+test "a lesson that crosses midnight is capped on each date, along with that date's other lessons" {
+  with_server(() => {
+    (ivy, jon, ann) = (add_instructor("Ivy"), add_instructor("Jon"), add_learner("Ann"))
+    (town, city) = (add_town(), add_town("City"))
+    _ = set_requirements(4, 3, 120)
+    _ = cosign(ivy, ann, town, "01T23:30", "02T02:30")
+    _ = cosign(jon, ann, city, "01T09:00", "01T11:00")
+    _ = cosign(jon, add_learner("Bo"), city, "01T20:00", "01T21:00")
+
+    hours = ann.client.get("/learners/{ann.id}/hours")
+    expect hours.json_at("dates.0")
+      == `{"date":"2027-02-01","driven":{"day":120,"night":30},"credited":{"day":90,"night":30}}`
+    expect hours.json_at("dates.1")
+      == `{"date":"2027-02-02","driven":{"day":0,"night":150},"credited":{"day":0,"night":120}}`
+    expect hours.int_at("total_minutes") == 240 and hours.int_at("total_minutes_lacking") == 0
+    expect hours.int_at("night_minutes_lacking") == 30 and hours.json_at("is_complete") == "false"
+
+    _ = cosign(ivy, ann, town, "03T06:30", "03T07:00")
+    expect ann.client.get("/learners/{ann.id}/hours").json_at("is_complete") == "true"
+  })
+}
+
+test "credit follows the lesson's own location, a corrected sunset and a new cap" {
+  with_server(() => {
+    (ivy, ann) = (add_instructor("Ivy"), add_learner("Ann"))
+    (town, city) = (add_town(), add_town("City"))
+    _ = set_requirements(50, 10, 120)
+    _ = cosign(ivy, ann, town, "01T17:00", "01T19:00")
+
+    _ = supply_sun(city, ["2027-02-01"], "07:00", "16:00")
+    expect day_and_night(ann) == (60, 60)
+    _ = supply_sun(town, ["2027-02-01"], "07:00", "17:40")
+    expect day_and_night(ann) == (40, 80)
+    _ = set_requirements(50, 10, 90)
+    expect day_and_night(ann) == (10, 80)
+    _ = set_requirements(50, 10, 120)
+    expect day_and_night(ann) == (40, 80)
+  })
+}
+
+test "only the learner and an administrator see a learner's hours" {
+  with_server(() => {
+    (ivy, ann) = (add_instructor("Ivy"), add_learner("Ann"))
+    path = "/learners/{ann.id}/hours"
+    _ = cosign(ivy, ann, add_town(), "01T09:00", "01T10:00")
+    expect ann.client.get(path).text_at("code") == "requirements_not_set"
+
+    _ = set_requirements(50, 10, 120)
+    expect admin().get(path).body == ann.client.get(path).body
+    expect ivy.client.get(path).status() == 404
+    expect add_learner("Bo").client.get(path).status() == 404
+    expect admin().get("/learners/{ivy.id}/hours").status() == 404
+  })
+}
