@@ -40,6 +40,8 @@ pub Instructor is verbs.Caller<Text> {
   }
 }
 
+pub fn as_user(admin: Admin) -> User { user_of(http.caller_of_staff(admin)) }
+
 fn user_of(caller: SignedIn<Text>) -> User {
   id = caller.id.to_int() else panic("sign_in gives an account's id")
   User { id, role: Role.all[caller.role] }

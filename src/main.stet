@@ -12,6 +12,7 @@ import server/http
 import ./access { Role }
 import ./accounts
 import ./database
+import ./night_report
 import ./hours
 import ./requirements
 import ./lesson_views
@@ -25,6 +26,7 @@ fn add_routes(edit router: http.Router<Text>) {
   lesson_views.add_routes(edit router)
   requirements.add_routes(edit router)
   hours.add_routes(edit router)
+  night_report.add_routes(edit router)
   router.health("/healthz", () => true)
 }
 

@@ -1,0 +1,73 @@
+import keys
+import server/scenarios { Reply }
+import ./school {
+  add_instructor, add_learner, add_town, admin, cosign, record, set_requirements, void, with_server,
+}
+
+with scenarios
+with Keys, keys.KeyChecks = school.fake_keys()
+
+const path: Str = "/reports/night-shortfall"
+
+fn names_in(page: Reply) -> List<Text> {
+  List.filled_by(page.int_at("items.size"), i => page.text_at("items.{i}.learner.name"))
+}
+
+test "the report has those who lack night credit, even by a minute or for want of a signature" {
+  with_server(() => {
+    (ivy, town) = (add_instructor("Ivy"), add_town())
+    _ = set_requirements(10, 1, 60)
+    _ = cosign(ivy, add_learner("Done"), town, "01T18:00", "01T19:00")
+    _ = cosign(ivy, add_learner("Nearly"), town, "02T17:59", "02T18:59")
+    _ = record(ivy, add_learner("Unsigned"), town, "03T18:00", "03T19:00")
+    beginner = add_learner("Beginner")
+
+    report = admin().get(path)
+    expect names_in(report) == ["Nearly", "Unsigned", "Beginner"]
+    expect report.int_at("items.0.night_minutes_lacking") == 1
+    expect report.json_at("items.2.instructors") == "[]"
+    expect ivy.client.get(path).status() == 403 and beginner.client.get(path).status() == 403
+
+    _ = set_requirements(10, 1, 59)
+    expect names_in(admin().get(path)) == ["Done", "Nearly", "Unsigned", "Beginner"]
+    _ = set_requirements(10, 0, 60)
+    expect admin().get(path).body == `{"items":[]}`
+  })
+}
+
+test "the report says who has been teaching each learner, most recent first" {
+  with_server(() => {
+    (ivy, jon, kim) = (add_instructor("Ivy"), add_instructor("Jon"), add_instructor("Kim"))
+    (ann, town) = (add_learner("Ann"), add_town())
+    _ = set_requirements(10, 1, 60)
+    _ = cosign(ivy, ann, town, "01T09:00", "01T10:00")
+    _ = cosign(ivy, ann, town, "01T11:00", "01T12:00")
+    _ = record(ivy, ann, town, "01T13:00", "01T14:00")
+    _ = cosign(jon, ann, town, "02T09:00", "02T10:00")
+    _ = void(admin(), cosign(kim, ann, town, "03T09:00", "03T10:00"))
+    _ = cosign(kim, add_learner("Bo"), town, "03T09:00", "03T10:00")
+
+    report = admin().get(path)
+    expect report.int_at("items.0.instructors.size") == 2
+    expect report.text_at("items.0.instructors.0.name") == "Jon"
+    expect report.json_at("items.0.instructors.1")
+      == `{"id":2,"name":"Ivy","cosigned_lessons":2,"pending_lessons":1,"last_lesson_at":"2027-02-01T13:00:00.000Z"}`
+    expect report.text_at("items.1.instructors.0.name") == "Kim"
+  })
+}
+
+test "the report's pages skip those who are done, and end with the last who isn't" {
+  with_server(() => {
+    (ivy, town) = (add_instructor("Ivy"), add_town())
+    _ = set_requirements(10, 1, 60)
+    for day in 1..=3 {
+      _ = add_learner("Lacking {day}")
+      _ = cosign(ivy, add_learner("Done {day}"), town, "0{day}T18:00", "0{day}T19:00")
+    }
+
+    first = admin().get("{path}?limit=2")
+    expect names_in(first) == ["Lacking 1", "Lacking 2"]
+    last = admin().get("{path}?limit=1&after={first.text_at("next")}")
+    expect names_in(last) == ["Lacking 3"] and not last.contains(`"next"`)
+  })
+}
