@@ -1,0 +1,88 @@
+// Tests of the whole server: who can reach what, odd requests, and crashes.
+import tasks
+import server/access_test { Customer }
+import server/request_search
+import server/scenarios { kill, start }
+import server/test_db
+import ./school {
+  Person, add_instructor, add_learner, add_town, admin, cosign, record, sign, void, with_server,
+}
+
+with scenarios
+with Keys, keys.KeyChecks = school.fake_keys()
+
+test "whatever fails, a retried lesson is saved once and whole, and its credit outlasts a restart" {
+  set_time_limit(5m)
+  with_server(() => {
+    (ivy, ann, town) = (add_instructor("Ivy"), add_learner("Ann"), add_town())
+    _ = school.set_requirements(50, 10, 120)
+    retrying = Person { id: ivy.id, client: ivy.client.with_header("idempotency-key", "k") }
+    _ = simulate(() => record(retrying, ann, town, "01T23:00", "02T01:00"))
+
+    id = record(retrying, ann, town, "01T23:00", "02T01:00").int_at("id")
+    expect test_db.rows("select id from lesson").size == 1
+    _ = (sign(ivy, id), sign(ann, id))
+
+    kill()
+    start([])
+    expect ann.client.get("/learners/{ann.id}/hours").int_at("night_minutes") == 120
+  })
+}
+
+// A customer here is a learner and their instructor.
+fn set_up_pair(name: Str) -> Customer {
+  (instructor, learner) = (add_instructor("Instructor of {name}"), add_learner(name))
+  town = add_town(name)
+  _ = school.set_requirements(2, 1, 60)
+  _ = cosign(instructor, learner, town, "01T17:30", "01T18:30")
+  _ = void(learner.client, record(instructor, learner, town, "03T09:00", "03T10:00").int_at("id"))
+  _ = learner.client.get("/learners/{learner.id}/hours")
+  _ = learner.client.get("/lessons?after={learner.client.get("/lessons?limit=1").text_at("next")}")
+  _ = record(instructor, learner, town, "02T09:00", "02T10:00")
+
+  both = [instructor.client, learner.client]
+  Customer {
+    people: both,
+    staff: [admin()],
+    staff_only: ["POST DELETE /accounts/*", "POST /locations/*", "PUT /requirements", "/reports/*"],
+    refused: [(learner.client, "POST /lessons")],
+    never_changes: [
+      (both, "select id, name, role, token_hash::text from account order by id"),
+      (both, "select * from sun_time order by location_id, date"),
+      (both, "select * from requirements"),
+      (
+        [instructor.client],
+        "select * from signature where signer_id = {learner.id} order by lesson_id",
+      ),
+      (
+        [learner.client],
+        "select * from signature where signer_id = {instructor.id} order by lesson_id",
+      ),
+    ],
+  }
+}
+
+// This finds each route by itself, including any that's added later.
+test "each route keeps one pair's lessons and hours from another" {
+  set_time_limit(5m)
+  access_test.run(
+    with_server,
+    set_up_pair,
+    [
+      // The whole school shares its list of names, its locations and its requirements.
+      :shared_reply("GET /accounts"),
+      :shared("GET /locations/*"),
+      :shared("GET /requirements"),
+
+      // Any instructor may teach any learner, anywhere.
+      :shared_input("POST /lessons", "learner_id"),
+      :shared_input("POST /lessons", "location_id"),
+    ],
+    read_rows: test_db.rows,
+  )
+}
+
+test "no request breaks a rule or gets a 500" (seed: request_search.Seed) {
+  set_time_limit(5m)
+  request_search.run(with_server, seed, set_up_pair)
+}
