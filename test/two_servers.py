@@ -1,0 +1,135 @@
+#!/usr/bin/env python3
+"""Runs two copies of the built server on one database. Races them, and sends the largest requests."""
+import datetime
+import json
+import os
+import subprocess
+import time
+import urllib.error
+import urllib.request
+from concurrent.futures import ThreadPoolExecutor
+
+ADMIN = "a token for this script alone"
+PORTS = [int(os.environ["PORT"]), int(os.environ["PORT"]) + 1]
+FIRST_DAY = datetime.date(2020, 1, 1)
+
+
+def call(token, method, path, body=None, copy=0):
+    request = urllib.request.Request(
+        f"http://127.0.0.1:{PORTS[copy]}{path}",
+        method=method,
+        data=None if body is None else json.dumps(body, separators=(",", ":")).encode(),
+        headers={"authorization": f"Bearer {token}", "content-type": "application/json"},
+    )
+    try:
+        with urllib.request.urlopen(request, timeout=60) as reply:
+            return reply.status, json.loads(reply.read() or "null")
+    except urllib.error.HTTPError as refusal:
+        return refusal.code, json.loads(refusal.read())
+
+
+def succeed(*arguments):
+    status, body = call(*arguments)
+    assert status < 300, (arguments[1:3], status, body)
+    return body
+
+
+def wait_for_servers():
+    deadline = time.monotonic() + 60
+    for copy in range(2):
+        while True:
+            try:
+                call(ADMIN, "GET", "/me", copy=copy)
+                break
+            except urllib.error.URLError:
+                assert time.monotonic() < deadline, "the server didn't start"
+                time.sleep(0.1)
+
+
+def add_person(role):
+    id = succeed(ADMIN, "POST", "/accounts", {"name": "é" * 200, "role": role})["id"]
+    return id, succeed(ADMIN, "POST", f"/accounts/{id}/token")["token"]
+
+
+def day(number):
+    return str(FIRST_DAY + datetime.timedelta(days=number))
+
+
+def lesson(learner, location, starts_at, ends_at):
+    return {"learner_id": learner, "location_id": location, "starts_at": starts_at, "ends_at": ends_at}
+
+
+def add_location_with_three_years():
+    location = succeed(ADMIN, "POST", "/locations", {"name": "Town", "time_zone": "UTC"})["id"]
+    days = [{"date": day(n), "sunrise": "07:00", "sunset": "18:00"} for n in range(1200)]
+    path = f"/locations/{location}/sun-times"
+    assert call(ADMIN, "POST", path, {"days": days})[0] == 413
+    succeed(ADMIN, "POST", path, {"days": days[:1096]})
+    assert succeed(ADMIN, "GET", path)["items"] == days[:366]
+    return location
+
+
+def race(location):
+    instructors = [add_person("instructor") for _ in range(8)]
+    learners = [add_person("learner") for _ in range(8)]
+
+    def enter(number, entry):
+        # Even rounds share the learner, and odd ones the instructor.
+        instructor, learner = (0, entry) if number % 2 else (entry, 0)
+        body = lesson(learners[learner][0], location, f"{day(number)}T09:0{entry}:00Z", f"{day(number)}T10:00:00Z")
+        status, reply = call(instructors[instructor][1], "POST", "/lessons", body, copy=entry % 2)
+        return status, reply.get("code")
+
+    def enter_alone(number, pair):
+        body = lesson(learners[pair][0], location, f"{day(number)}T12:00:00Z", f"{day(number)}T13:00:00Z")
+        return call(instructors[pair][1], "POST", "/lessons", body, copy=pair % 2)[0]
+
+    with ThreadPoolExecutor(8) as pool:
+        for number in range(40):
+            outcomes = sorted(pool.map(enter, [number] * 8, range(8)))
+            busy = "instructor_busy" if number % 2 else "learner_busy"
+            assert outcomes == [(201, None)] + [(409, busy)] * 7, outcomes
+
+            # Entries that have nobody in common all get in.
+            statuses = list(pool.map(enter_alone, [number] * 8, range(8)))
+            assert statuses == [201] * 8, statuses
+
+
+def longest_lesson(location):
+    (_, instructor), (learner_id, learner) = add_person("instructor"), add_person("learner")
+    body = lesson(learner_id, location, f"{day(0)}T12:00:00Z", f"{day(1)}T12:00:00Z")
+    id = succeed(instructor, "POST", "/lessons", body)["id"]
+    for token in [instructor, learner]:
+        succeed(token, "POST", f"/lessons/{id}/sign")
+
+    hours = succeed(learner, "GET", f"/learners/{learner_id}/hours")
+    credited = [date["credited"] for date in hours["dates"]]
+    assert credited == [{"day": 40, "night": 360}, {"day": 0, "night": 400}], hours
+    succeed(ADMIN, "POST", f"/lessons/{id}/void", {"reason": "é" * 1000})
+    return learner_id
+
+
+def report_of_several_batches(last_learner):
+    added = [succeed(ADMIN, "POST", "/accounts", {"name": "New", "role": "learner"})["id"] for _ in range(250)]
+    listed, page = [], {"next": last_learner}
+    while "next" in page:
+        page = succeed(ADMIN, "GET", f"/reports/night-shortfall?after={page['next']}")
+        listed += [line["learner"]["id"] for line in page["items"]]
+    assert listed == added
+
+
+servers = [
+    subprocess.Popen([os.environ["PROGRAM"]], env={**os.environ, "PORT": str(port), "ADMIN_TOKEN": ADMIN})
+    for port in PORTS
+]
+try:
+    wait_for_servers()
+    succeed(ADMIN, "PUT", "/requirements", {"total_hours": 50, "night_hours": 10, "daily_cap_minutes": 400})
+    town = add_location_with_three_years()
+    race(town)
+    report_of_several_batches(longest_lesson(town))
+finally:
+    for server in servers:
+        server.terminate()
+    for server in servers:
+        server.wait()
