@@ -118,6 +118,33 @@ def report_of_several_batches(last_learner):
     assert listed == added
 
 
+def report_of_large_school(location, size):
+    """The report's worst case: every learner has 100 lessons, and only the last lacks night hours."""
+    first = 1_000_000
+    subprocess.run(["psql", "-q", "-v", "ON_ERROR_STOP=1", os.environ["DATABASE_URL"]], check=True, text=True, input=f"""
+        insert into account (id, name, role)
+          select {first} + 2 * n + side, 'Person', (array['learner', 'instructor'])[side + 1]
+          from generate_series(1, {size}) n, generate_series(0, 1) side;
+        insert into lesson (learner_id, instructor_id, location_id, starts_at, ends_at)
+          select {first} + 2 * n, {first} + 2 * n + 1, {location}, at, at + '1 hour'
+          from generate_series(0, 99) d, generate_series(1, {size}) n,
+            lateral (select (date '{FIRST_DAY}' + d + time '17:30') at time zone 'UTC' as at) start;
+        insert into stretch (lesson_id, location_id, date, start_time, end_time)
+          select id, location_id, (starts_at at time zone 'UTC')::date, '17:30', '18:30'
+          from lesson where learner_id > {first};
+        insert into signature (lesson_id, signer_id)
+          select id, unnest(array[learner_id, instructor_id])
+          from lesson where learner_id > {first} and learner_id < {first} + 2 * {size};
+        analyze account, lesson, stretch, signature, sun_time;
+        """)
+
+    began = time.monotonic()
+    [line] = succeed(ADMIN, "GET", f"/reports/night-shortfall?after={first}")["items"]
+    print(f"The report on {size} learners took {time.monotonic() - began:.2f} s.")
+    assert line["learner"]["id"] == first + 2 * size, line
+    assert line["instructors"][0]["pending_lessons"] == 100, line
+
+
 servers = [
     subprocess.Popen([os.environ["PROGRAM"]], env={**os.environ, "PORT": str(port), "ADMIN_TOKEN": ADMIN})
     for port in PORTS
@@ -128,6 +155,7 @@ try:
     town = add_location_with_three_years()
     race(town)
     report_of_several_batches(longest_lesson(town))
+    report_of_large_school(town, size=int(os.environ.get("LEARNERS", 500)))
 finally:
     for server in servers:
         server.terminate()
