@@ -13,3 +13,19 @@
 5. Each minute counts once, on its local date, and no date earns a learner more than the daily cap.
 6. The administrator's report has every learner who lacks night hours, and nobody else.
 7. Learners and instructors see only their own lessons, and only a learner and the administrators see that learner's hours.
+
+## Other rules
+- An account has one role for good, and a location one time zone. Neither can be renamed or deleted.
+- Administrators issue every token, so they're trusted not to sign with someone else's. `ADMIN_TOKEN` signs in as account 1, and only changing that setting ends it.
+- A lesson is recorded once it's over. It starts and ends on whole minutes, lasts at most 24 hours, and isn't before 1970.
+- A pending lesson blocks its two people's time, and a void one doesn't. One lesson may start as another ends, even at another location.
+- Signing a lesson twice changes nothing. A void lesson can't be signed or restored.
+- The minute that begins at sunset is night, and the one that begins at sunrise is day.
+- Where the sun sets after midnight, give that sunset on the date whose early hours it falls in. A sunset before the sunrise is refused as a slip unless the sun rises before noon.
+- For a date on which the sun doesn't set, give the sunset as 24:00, and if it doesn't rise either, the sunrise as 00:00. For one on which it stays down, give two equal times.
+- Replacing a date's sun times changes the day and night minutes of lessons that are already signed.
+- When the clocks change, a lesson earns the minutes that really passed.
+- The cap is for each learner and date, across all instructors and locations. Minutes over it are lost, and don't carry over.
+- Until the requirements are set, lessons can be recorded and signed, but hours and the report get 409. Required hours are whole numbers.
+- The night report includes learners who have no lessons, and those whose token was revoked. It lists every instructor who has a pending or a cosigned lesson with the learner, the most recent first.
+- A name has at most 200 characters, a reason at most 1,000, and a request's body at most 64 KiB.

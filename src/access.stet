@@ -102,7 +102,7 @@ pub fn learners_with_visible_hours(user: User) -> sql.Rows<Accounts> {
 pub fn accounts_for_admin(_: Admin) -> sql.Writable<Accounts, sql.Everyone> { Accounts.rows() }
 
 // ## Locations and requirements
-// Anyone may read these, and only an administrator changes them.
+// Anyone who has signed in may read these, and only an administrator changes them.
 
 pub type Locations {}
 

@@ -12,12 +12,12 @@ import server/http
 import ./access { Role }
 import ./accounts
 import ./database
-import ./night_report
 import ./hours
-import ./requirements
 import ./lesson_views
 import ./lessons
 import ./locations
+import ./night_report
+import ./requirements
 
 fn add_routes(edit router: http.Router<Text>) {
   accounts.add_routes(edit router)
