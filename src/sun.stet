@@ -58,8 +58,5 @@ proof fn counts_by_overlap(sun: Sun, start: MinuteOfDay, end: MinuteOfDay) {
       overlap(start, end, 0, sunrise) + overlap(start, end, sunset, minutes_per_day)
     }
 
-  if start < end {
-    counts_by_overlap(sun, start, end - 1)
-    prove range_list(start, end) == range_list(start, end - 1) + [end - 1]
-  }
+  if start < end { counts_by_overlap(sun, start, end - 1) }
 }
