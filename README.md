@@ -62,6 +62,8 @@ A list comes as `{"items":[…],"next":"…"}`. Pass `next` as `?after=` for the
 
 **Enforced by the database** on every write, and tested: nobody is in two lessons at once, only a lesson's two people have signatures on it, a lesson's people, place and times never change, and only an administrator voids a cosigned one.
 
+Credit is read from a lesson's *stretches*, its parts on each local date. The database saves a lesson only with stretches that are at its location and add up to its length, and none can be added, changed or removed later. It checks their dates and times only loosely: each has to be between 12 hours behind UTC and 14 ahead. Postgres's own time zones can be older than the server's, so an exact check would refuse real lessons.
+
 **Only tested:** finding the right lessons, signatures and sun times to give the credit code, converting to local time, who is in the night report, and who may see or do what. The tests compare the server with a minute-by-minute model, crash it during a write, and race two real copies.
 
 Credit is worked out on each read, so the report's time grows with the lessons that it has to pass over. A page that passed over 10,000 learners with 100 lessons each took 6 seconds, and a request may take 30.

@@ -141,5 +141,37 @@ pub Migrations is db.Schema {
           daily_cap_minutes integer not null check (daily_cap_minutes between 1 and 1440))
         """,
     ),
+
+    // Credit is read from the stretches, so they have to be the lesson that people sign. A lesson
+    // is saved with all of its minutes, which leaves no room to add a stretch later.
+    db_rules.always(
+      "stretches_fill_lesson",
+      "lesson",
+      """
+        (select sum(end_time - start_time) from stretch where lesson_id = lesson.id)
+          = lesson.ends_at - lesson.starts_at
+        """,
+    ),
+    db_rules.always(
+      "stretch_is_at_lesson_place",
+      "stretch",
+      "stretch.location_id = (select location_id from lesson where id = stretch.lesson_id)",
+    ),
+
+    // A stretch begins once the earlier ones have passed, at a time that some zone's clocks showed
+    // then. This doesn't convert to the location's own zone, since Postgres has its own copy of the
+    // zones, and would refuse every lesson in one where that differs from the server's.
+    db_rules.always(
+      "stretch_is_at_lesson_time",
+      "lesson",
+      """
+        not exists (select 1 from stretch part
+          where part.lesson_id = lesson.id
+            and (part.date + part.start_time) - (lesson.starts_at at time zone 'UTC')
+              - (select coalesce(sum(earlier.end_time - earlier.start_time), interval '0')
+                from stretch earlier where earlier.lesson_id = lesson.id and earlier.id < part.id)
+              not between interval '-12 hours' and interval '14 hours')
+        """,
+    ),
   ]
 }

@@ -1,9 +1,12 @@
 // These writes go straight to the database, as a route that forgot a check would send them.
 import keys
 import sql
+import time
+import server/db { Schema }
 import server/scenarios
 import server/test_db
-import ./school { add_instructor, add_learner, add_town, cosign, with_server }
+import ./main
+import ./school { add_instructor, add_learner, add_town, admin, cosign, record, with_server }
 
 with scenarios
 with Keys, keys.KeyChecks = school.fake_keys()
@@ -39,5 +42,90 @@ test "the database lets only an administrator void a cosigned lesson, and nobody
     expect refusal_of("{void} 1") == "accepted"
     expect refusal_of("update lesson set voided_at = null, void_reason = null, voided_by = null")
       .contains("void_is_final")
+  })
+}
+
+test "the database refuses another stretch on a lesson, whether or not it's signed yet" {
+  with_server(() => {
+    (ivy, ann, town) = (add_instructor("Ivy"), add_learner("Ann"), add_town())
+    signed = cosign(ivy, ann, town, "01T09:00", "01T10:00")
+    pending = record(ivy, ann, town, "01T10:00", "01T11:00").int_at("id")
+    for id in [signed, pending] {
+      expect refusal_of("""
+        insert into stretch (lesson_id, location_id, date, start_time, end_time)
+        values ({id}, {town}, '2027-02-01', '11:00', '11:01')
+        """)
+        .contains("stretches_fill_lesson")
+    }
+  })
+}
+
+// Saves a lesson of accounts 2 and 3 at location 1, from 23:00 on February 1 to 01:00 in UTC. Each
+// of `stretches` has a day of February, a start and an end, as in "01 23:00 24:00".
+fn refusal_of_lesson(stretches: [Str], stretches_place: Int = 1) -> Text {
+  refusal_of("""
+    with added as (
+      insert into lesson (instructor_id, learner_id, location_id, starts_at, ends_at)
+      values (2, 3, 1, '2027-02-01 23:00Z', '2027-02-02 01:00Z') returning id)
+    insert into stretch (lesson_id, location_id, date, start_time, end_time)
+    select id, {stretches_place}, ('2027-02-' || part[1])::date, part[2]::time, part[3]::time
+    from added, unnest({stretches}::text[]) words, string_to_array(words, ' ') part
+    """)
+}
+
+test "the database saves a lesson only with stretches of its own length, place and time" {
+  with_server(() => {
+    _ = (add_instructor("Ivy"), add_learner("Ann"), add_town(), add_town("City"))
+    (evening, morning): (Str, Str) = ("01 23:00 24:00", "02 00:00 01:00")
+    expect refusal_of_lesson([]).contains("stretches_fill_lesson")
+    expect refusal_of_lesson([evening]).contains("stretches_fill_lesson")
+    expect refusal_of_lesson([evening, "02 00:00 00:59"]).contains("stretches_fill_lesson")
+    expect refusal_of_lesson([evening, "02 00:00 01:01"]).contains("stretches_fill_lesson")
+    expect refusal_of_lesson([evening, morning], 2).contains("stretch_is_at_lesson_place")
+
+    // No zone is more than 12 hours behind UTC, or more than 14 ahead.
+    expect refusal_of_lesson(["01 10:59 12:59"]).contains("stretch_is_at_lesson_time")
+    expect refusal_of_lesson(["02 13:01 15:01"]).contains("stretch_is_at_lesson_time")
+    expect refusal_of_lesson([evening, "01 00:00 01:00"]).contains("stretch_is_at_lesson_time")
+    expect refusal_of_lesson([evening, "03 00:00 01:00"]).contains("stretch_is_at_lesson_time")
+    expect refusal_of_lesson([evening, morning]) == "accepted"
+  })
+}
+
+test "the rules on stretches accept the longest lesson, in the farthest and the oddest zones" {
+  with_server(() => {
+    (ivy, ann) = (add_instructor("Ivy"), add_learner("Ann"))
+    for (zone_name, start) in [
+      ("Etc/GMT+12", "2027-01-02T12:30:00Z"),
+      ("Pacific/Kiritimati", "2027-01-12T12:30:00Z"),
+      ("Pacific/Apia", "2011-12-30T00:00:00Z"),  // It skipped December 30.
+      ("Africa/Monrovia", "1972-01-06T12:00:00Z"),  // It was 44.5 minutes behind until that night.
+      ("America/Vancouver", "2026-12-15T12:00:00Z"),  // An older Postgres is an hour out here.
+    ] {
+      starts_at = time.parse(start) else panic("that's a time")
+      place = school.add_location(zone_name, zone_name)
+      dates = List.filled_by(4, i => "{time.date(starts_at + 24h * (i - 1))}")
+      _ = school.supply_sun(place, dates.map(date => date[..]), "07:00", "18:00")
+      expect record(ivy, ann, place, start, time.format(starts_at + 24h)).status() == 201
+    }
+  })
+}
+
+// The clocks went back during this lesson, so its stretches overlap.
+const old_lesson: Sql = """
+  insert into account (name, role) values ('Ivy', 'instructor'), ('Ann', 'learner');
+  insert into location (name, time_zone) values ('Leeds', 'Europe/London');
+  insert into sun_time values (1, '2026-10-25', '06:54', '16:46');
+  insert into lesson (instructor_id, learner_id, location_id, starts_at, ends_at)
+    values (2, 3, 1, '2026-10-25 00:30Z', '2026-10-25 01:30Z');
+  insert into stretch (lesson_id, location_id, date, start_time, end_time)
+    values (1, 1, '2026-10-25', '01:30', '02:00'), (1, 1, '2026-10-25', '01:00', '01:30')
+  """
+
+test "the rules on stretches are added to a database that already has lessons" {
+  test_db.run(main.main, Migrations.steps[..16], inserts: [old_lesson], () => {
+    expect admin().get("/lessons/1").int_at("parts.size") == 2
+    expect refusal_of("insert into stretch values (3, 1, 1, '2026-10-25', '01:30', '02:00')")
+      .contains("stretches_fill_lesson")
   })
 }

@@ -121,17 +121,22 @@ def report_of_several_batches(last_learner):
 def report_of_large_school(location, size):
     """The report's worst case: every learner has 100 lessons, and only the last lacks night hours."""
     first = 1_000_000
+
+    # A lesson has to be committed with its stretches. Checking them all at once would take too much
+    # temporary space, so each day has a transaction of its own.
+    lessons = "".join(f"""
+        with added as (
+          insert into lesson (learner_id, instructor_id, location_id, starts_at, ends_at)
+          select {first} + 2 * n, {first} + 2 * n + 1, {location}, '{day(d)} 17:30Z', '{day(d)} 18:30Z'
+          from generate_series(1, {size}) n returning id)
+        insert into stretch (lesson_id, location_id, date, start_time, end_time)
+          select id, {location}, '{day(d)}', '17:30', '18:30' from added;
+        """ for d in range(100))
     subprocess.run(["psql", "-q", "-v", "ON_ERROR_STOP=1", os.environ["DATABASE_URL"]], check=True, text=True, input=f"""
         insert into account (id, name, role)
           select {first} + 2 * n + side, 'Person', (array['learner', 'instructor'])[side + 1]
           from generate_series(1, {size}) n, generate_series(0, 1) side;
-        insert into lesson (learner_id, instructor_id, location_id, starts_at, ends_at)
-          select {first} + 2 * n, {first} + 2 * n + 1, {location}, at, at + '1 hour'
-          from generate_series(0, 99) d, generate_series(1, {size}) n,
-            lateral (select (date '{FIRST_DAY}' + d + time '17:30') at time zone 'UTC' as at) start;
-        insert into stretch (lesson_id, location_id, date, start_time, end_time)
-          select id, location_id, (starts_at at time zone 'UTC')::date, '17:30', '18:30'
-          from lesson where learner_id > {first};
+        {lessons}
         insert into signature (lesson_id, signer_id)
           select id, unnest(array[learner_id, instructor_id])
           from lesson where learner_id > {first} and learner_id < {first} + 2 * {size};
