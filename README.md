@@ -60,7 +60,7 @@ A list comes as `{"items":[…],"next":"…"}`. Pass `next` as `?after=` for the
 - Splitting a lesson among dates loses no minute and counts none twice.
 - The check on a new lesson's times passes none that ends in the future.
 
-**Enforced by the database** on every write, and tested: nobody is in two lessons at once, only a lesson's two people have signatures on it, a lesson's people, place and times never change, and only an administrator voids a cosigned one.
+**Enforced by the database** on every write, and tested: nobody is in two lessons at once, only a lesson's two people have signatures on it, a lesson's people, place and times never change, only an administrator voids a cosigned one, nobody signs a void one, and an account's role and a location's zone never change.
 
 Credit is read from a lesson's *stretches*, its parts on each local date. The database saves a lesson only with stretches that are at its location and add up to its length, and none can be added, changed or removed later. It checks their dates and times only loosely: each has to be between 12 hours behind UTC and 14 ahead. Postgres's own time zones can be older than the server's, so an exact check would refuse real lessons.
 

@@ -173,5 +173,16 @@ pub Migrations is db.Schema {
               not between interval '-12 hours' and interval '14 hours')
         """,
     ),
+
+    // Otherwise a lesson that one of its people had voided could end up with both signatures.
+    db_rules.on_insert(
+      "void_is_not_signed",
+      "signature",
+      "exists (select 1 from lesson where id = new.lesson_id and voided_at is null)",
+    ),
+
+    // Stretches were worked out in the location's zone, and a role says who may void a lesson.
+    db_rules.on_update("zone_is_final", "location", "new.time_zone = old.time_zone"),
+    db_rules.on_update("role_is_final", "account", "new.role = old.role"),
   ]
 }

@@ -129,3 +129,46 @@ test "the rules on stretches are added to a database that already has lessons" {
       .contains("stretches_fill_lesson")
   })
 }
+
+test "the database refuses a signature on a void lesson" {
+  with_server(() => {
+    (ivy, ann) = (add_instructor("Ivy"), add_learner("Ann"))
+    id = record(ivy, ann, add_town(), "01T09:00", "01T10:00").int_at("id")
+    expect refusal_of("insert into signature values ({id}, {ivy.id})") == "accepted"
+    _ = school.void(ivy.client, id)
+    expect refusal_of("insert into signature values ({id}, {ann.id})")
+      .contains("void_is_not_signed")
+  })
+}
+
+test "the database keeps a location's zone, an account's role and the sun times that a lesson uses" {
+  with_server(() => {
+    _ = (add_instructor("Ivy"), add_learner("Ann"), add_town())
+    expect refusal_of("update account set role = 'admin' where id = 2").contains("role_is_final")
+    expect refusal_of_lesson(["01 23:00 24:00", "02 00:00 01:00"]) == "accepted"
+    expect refusal_of("update location set time_zone = 'Asia/Tokyo'").contains("zone_is_final")
+    expect refusal_of("delete from sun_time where date = '2027-02-02'")
+      .contains("stretch_location_id_date_fkey")
+  })
+}
+
+// Overlapping lessons are refused by role, so nobody may be in a lesson in the other role.
+test "the database refuses an overlap, and a learner who teaches" {
+  with_server(() => {
+    (ivy, jon) = (add_instructor("Ivy"), add_instructor("Jon"))
+    (ann, bo, town) = (add_learner("Ann"), add_learner("Bo"), add_town())
+    _ = record(ivy, ann, town, "01T09:00", "01T10:00")
+    for (instructor, learner, constraint) in [
+      (ivy.id, bo.id, "instructor_in_one_lesson"),
+      (jon.id, ann.id, "learner_in_one_lesson"),
+      (ann.id, bo.id, "lesson_instructor_role_instructor_id_fkey"),
+      (jon.id, ivy.id, "lesson_learner_role_learner_id_fkey"),
+    ] {
+      expect refusal_of("""
+        insert into lesson (instructor_id, learner_id, location_id, starts_at, ends_at)
+        values ({instructor}, {learner}, {town}, '2027-02-01 09:59Z', '2027-02-01 11:00Z')
+        """)
+        .contains(constraint)
+    }
+  })
+}
