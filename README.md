@@ -58,7 +58,7 @@ A list comes as `{"items":[…],"next":"…"}`. Pass `next` as `?after=` for the
 - A minute counts as night exactly if it's between sunset and sunrise, and nobody is credited with more day or night than they drove.
 - A learner's totals are the sums of those dates, and they're complete exactly when they meet both requirements.
 - Splitting a lesson among dates loses no minute and counts none twice.
-- The check on a new lesson's times passes none that ends in the future.
+- The check on a new lesson's times passes exactly those that are over, start and end on whole minutes, last from a minute to 24 hours, and aren't before 1970. A refusal gives a reason that's true.
 
 **Enforced by the database** on every write, and tested: nobody is in two lessons at once, only a lesson's two people have signatures on it, a lesson's people, place and times never change, only an administrator voids a cosigned one, nobody signs a void one, and an account's role and a location's zone never change.
 

@@ -16,6 +16,12 @@ pub table Refusal.message(self) -> error.Sentence {
 
 // Returns the lesson's length in minutes, or fails with a Refusal.
 pub fn checked_minutes(starts_at: Moment, ends_at: Moment, now: Moment) -> Size {
+  // A real lesson is never turned away, and a refusal names something that's wrong with it.
+  claim succeeds == every refusal: Refusal { not refusal.applies(starts_at, ends_at, now) }
+  claim every refusal: Refusal {
+    if fails refusal { refusal.applies(starts_at, ends_at, now) }
+  }
+
   // Nobody is credited with time that hasn't passed.
   claim if succeeds {
     ends_at <= now and result * 60_000_000 == (ends_at - starts_at).micros()
@@ -33,3 +39,17 @@ pub fn checked_minutes(starts_at: Moment, ends_at: Moment, now: Moment) -> Size 
 }
 
 fn is_whole_minute(moment: Moment) -> Bool { moment.micros() % 1m.micros() == 0 }
+
+// ## What the claims mean
+
+// This has the limits from NOTES.md written out, so that a slip in the code's doesn't change them.
+spec fn Refusal.applies(self, starts_at: Moment, ends_at: Moment, now: Moment) -> Bool {
+  (start, end, minute) = (starts_at.micros(), ends_at.micros(), 60_000_000)
+  match self {
+    :not_whole_minutes => start % minute != 0 or end % minute != 0
+    :not_in_order => end <= start
+    :too_long => end - start > 24 * 60 * minute
+    :too_old => start < 0
+    :not_over => end > now.micros()
+  }
+}
