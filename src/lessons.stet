@@ -44,6 +44,13 @@ fn record_lesson(instructor: Instructor, edit tx: Tx, new: NewLesson) -> Created
 }
 
 fn local_stretches(edit tx: Tx, new: NewLesson) -> List<Stretch> {
+  // The stretches are those of the lesson's own start and end.
+  claim if succeeds {
+    any stretches.split(_, start, length) returned parts {
+      parts == result and start == new.starts_at and start + 1m * length == new.ends_at
+    }
+  }
+
   minutes = lesson_time.checked_minutes(new.starts_at, new.ends_at, Clock.now()) catch refusal {
     fail error.bad_request(refusal.message(), code: "{refusal}")
   }

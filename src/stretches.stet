@@ -35,14 +35,17 @@ data Reading { date: Date, minute: Int } where 0 <= minute < minutes_per_day
 pub fn split(local_zone: Zone, starts_at: Moment, minutes: Size) -> List<Stretch> {
   claim result.sum(stretch => stretch.minutes()) == minutes
 
+  // The stretches have each minute of the lesson once, in order, at the date and time that the
+  // zone's clocks showed as it began.
+  claim if is_in_calendar(starts_at, minutes) {
+    result.flat_map(stretch => stretch.local_minutes())
+      == range_list(0, minutes).map(elapsed => local_minute(local_zone, starts_at + 1m * elapsed))
+  }
+
   join(List.filled_by(minutes, elapsed => {
     local = local_zone.to_local(starts_at + 1m * elapsed)
     Reading { date: local.date, minute: ClockTime.of(local.time).minute }
   }))
-}
-
-spec fn Stretch.covers(self, reading: Reading) -> Bool {
-  @date == reading.date and @start_time.minute <= reading.minute < @end_time.minute
 }
 
 // Joins each run of consecutive readings into a stretch.
@@ -53,9 +56,14 @@ fn join(readings: [Reading]) -> List<Stretch> {
   }
 
   claim result.sum(stretch => stretch.minutes()) == readings.size
+  claim result.flat_map(stretch => stretch.local_minutes())
+    == readings.map(reading => reading.local_minute())
 
   var stretches = List<Stretch>()
-  for reading in readings {
+  for at, reading in readings {
+    invariant stretches.flat_map(stretch => stretch.local_minutes())
+      == readings[..at].map(each => each.local_minute())
+
     (start_time, end_time) =
       (ClockTime { minute: reading.minute }, ClockTime { minute: reading.minute + 1 })
     if stretches.last() is some(last)
@@ -68,4 +76,27 @@ fn join(readings: [Reading]) -> List<Stretch> {
   }
 
   stretches
+}
+
+// ## What the claims mean
+
+spec fn Stretch.covers(self, reading: Reading) -> Bool {
+  @date == reading.date and @start_time.minute <= reading.minute < @end_time.minute
+}
+
+// A local minute is a date and a time in one number, counted from 1970-01-01 00:00.
+spec fn local_minute(local_zone: Zone, moment: Moment) -> Int {
+  (moment.ms() + local_zone.offset_at(moment).seconds * 1000).floor_div(60_000)
+}
+
+spec fn Reading.local_minute(self) -> Int { time.epoch_day(@date) * 24 * 60 + @minute }
+
+spec fn Stretch.local_minutes(self) -> [Int] {
+  midnight = time.epoch_day(@date) * 24 * 60
+  range_list(midnight + @start_time.minute, midnight + @end_time.minute)
+}
+
+// Dates end with the year 9999, so this stops at the start of that year.
+spec fn is_in_calendar(starts_at: Moment, minutes: Int) -> Bool {
+  0 <= starts_at.ms() and starts_at.ms() + minutes * 60_000 <= 253_370_764_800_000
 }
