@@ -70,6 +70,43 @@ test "credit follows the lesson's own location, a corrected sunset and a new cap
   })
 }
 
+test "when the clocks change, a lesson earns the minutes that passed, and dawn is by the new time" {
+  with_server(() => {
+    (ivy, ann) = (add_instructor("Ivy"), add_learner("Ann"))
+    denver = school.add_location("Denver", "America/Denver")
+    _ = set_requirements(50, 10, 1440)
+
+    // The clocks skip from 02:00 to 03:00, so the night is 30 minutes and then 4 hours 23.
+    _ = supply_sun(denver, ["2026-03-08"], "07:23", "18:59")
+    spring = cosign(ivy, ann, denver, "2026-03-08T01:30:00-07:00", "2026-03-08T07:53:00-06:00")
+    expect day_and_night(ann) == (30, 293)
+    _ = void(admin(), spring)
+
+    // They go back from 02:00 to 01:00, so it's 90 minutes and then 5 hours 29.
+    _ = supply_sun(denver, ["2026-11-01"], "06:29", "16:58")
+    _ = cosign(ivy, ann, denver, "2026-11-01T00:30:00-06:00", "2026-11-01T07:00:00-07:00")
+    expect day_and_night(ann) == (31, 419)
+  })
+}
+
+test "an hour that repeats before midnight can be driven twice, under that date's one cap" {
+  with_server(() => {
+    (ivy, ann) = (add_instructor("Ivy"), add_learner("Ann"))
+    santiago = school.add_location("Santiago", "America/Santiago")
+    _ = supply_sun(santiago, ["2026-04-04", "2026-04-05"], "07:58", "19:32")
+    _ = set_requirements(50, 10, 100)
+    _ = cosign(ivy, ann, santiago, "2026-04-04T23:00:00-03:00", "2026-04-04T23:30:00-03:00")
+    _ = cosign(ivy, ann, santiago, "2026-04-04T23:30:00-03:00", "2026-04-05T00:10:00-04:00")
+
+    hours = ann.client.get("/learners/{ann.id}/hours")
+    expect hours.json_at("dates.0")
+      == `{"date":"2026-04-04","driven":{"day":0,"night":120},"credited":{"day":0,"night":100}}`
+    expect hours.json_at("dates.1")
+      == `{"date":"2026-04-05","driven":{"day":0,"night":10},"credited":{"day":0,"night":10}}`
+    expect day_and_night(ann) == (0, 110)
+  })
+}
+
 test "only the learner and an administrator see a learner's hours" {
   with_server(() => {
     (ivy, ann) = (add_instructor("Ivy"), add_learner("Ann"))
