@@ -80,6 +80,10 @@ pub fn by_date(entries: [Entry], cap: DailyCap) -> List<DateCredit> {
       and row.driven.day + row.driven.night == all_driven(entries, row.date)
   }
 
+  // So the dates add up to what the lessons earn.
+  claim result.sum(row => row.credited.night) == night_earned(entries, cap)
+  claim result.sum(row => row.credited.day + row.credited.night) == all_earned(entries, cap)
+
   driven_by_date(entries).entry_list().map(each => {
     DateCredit { date: each.key, driven: each.value, credited: capped(each.value, cap) }
   })
@@ -87,10 +91,12 @@ pub fn by_date(entries: [Entry], cap: DailyCap) -> List<DateCredit> {
 
 fn driven_by_date(entries: [Entry]) -> Map<Date, Minutes> {
   claim every date: Date { has_driven(result, entries, date) }
+  claim result.keys() == cosigned_dates(entries)
 
   var driven = Map<Date, Minutes>()
   for at, entry in entries {
     invariant every date: Date { has_driven(driven, entries[..at], date) }
+    invariant driven.keys() == cosigned_dates(entries[..at])
 
     if entry.standing.status() != :cosigned { continue }
 
@@ -138,6 +144,22 @@ spec fn night_driven(entries: [Entry], date: Date) -> Int {
       0
     }
   })
+}
+
+// Each date that has a cosigned lesson, once.
+spec fn cosigned_dates(entries: [Entry]) -> [Date] {
+  last = entries.last() else return []
+  earlier = cosigned_dates(entries[..entries.size - 1])
+  is_new = is_signed_by_both(last) and not earlier.has(last.stretch.date)
+  if is_new { earlier + [last.stretch.date] } else { earlier }
+}
+
+pub spec fn night_earned(entries: [Entry], cap: Int) -> Int {
+  cosigned_dates(entries).sum(date => min(night_driven(entries, date), cap))
+}
+
+spec fn all_earned(entries: [Entry], cap: Int) -> Int {
+  cosigned_dates(entries).sum(date => min(all_driven(entries, date), cap))
 }
 
 spec fn has_driven(driven: Map<Date, Minutes>, entries: [Entry], date: Date) -> Bool {
