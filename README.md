@@ -58,12 +58,13 @@ A list comes as `{"items":[…],"next":"…"}`. Pass `next` as `?after=` for the
 - A minute counts as night exactly if it's between sunset and sunrise, and nobody is credited with more day or night than they drove.
 - A learner's totals are the sums of those dates, and they're complete exactly when they meet both requirements.
 - A lesson's stretches, its parts on each local date, have every minute from its start to its end once, at the date and time that the given zone's clocks showed. That holds across midnight and any change of the clocks, from 1970 to 9998.
+- Of the learners that the night report reads, a page has the first who lack night hours, and nobody else. It says where the next page starts, and the report doesn't end until the database has no more learners to give.
 - The check on a new lesson's times passes exactly those that are over, start and end on whole minutes, last from a minute to 24 hours, and aren't before 1970. A refusal gives a reason that's true.
 
 **Enforced by the database** on every write, and tested: nobody is in two lessons at once, only a lesson's two people have signatures on it, a lesson's people, place and times never change, only an administrator voids a cosigned one, nobody signs a void one, and an account's role and a location's zone never change.
 
 Credit is read from a lesson's stretches. The database saves a lesson only with stretches that are at its location and add up to its length, and none can be added, changed or removed later. It checks their dates and times only loosely: each has to be between 12 hours behind UTC and 14 ahead. Postgres's own time zones can be older than the server's, so an exact check would refuse real lessons.
 
-**Only tested:** finding the right lessons, signatures and sun times to give the credit code, finding a location's zone, saving the stretches that were worked out, who is in the night report, and who may see or do what. The tests compare the server with a minute-by-minute model, crash it during a write, and race two real copies.
+**Only tested:** finding the right lessons, signatures and sun times to give the credit code, finding a location's zone, saving the stretches that were worked out, reading the learners for the night report, the minutes and instructors that it shows beside each, and who may see or do what. The tests compare the server with a minute-by-minute model, crash it during a write, and race two real copies.
 
 Credit is worked out on each read, so the report's time grows with the lessons that it has to pass over. A page that passed over 10,000 learners with 100 lessons each took 6 seconds, and a request may take 30.

@@ -6,10 +6,10 @@ import server/db { Page, Tx }
 import server/http
 import server/verbs { Verbs }
 import ./access { Admin, User }
-import ./credit { Totals }
+import ./credit { Entry, Totals }
 import ./hours { Learner }
 import ./lesson_views
-import ./requirements
+import ./requirements { Requirements }
 
 pub fn add_routes(edit router: http.Router<Text>) {
   router.query("GET /reports/night-shortfall", show_report)
@@ -19,6 +19,7 @@ pub fn add_routes(edit router: http.Router<Text>) {
 type PageSize = Int where 1 <= it <= 100
 data Paging is http.Query { after: Int = 0, limit: PageSize = 100 }
 
+data Logbook { learner: Learner, entries: List<Entry> }
 data Shortfall { learner: Learner, totals: Totals }
 
 data Teaching is Json, Row {
@@ -32,10 +33,25 @@ data Teaching is Json, Row {
 data Line is Json { learner: Learner, totals: format.Flat<Totals>, instructors: List<Teaching> }
 
 fn show_report(admin: Admin, edit tx: Tx, paging: Paging) -> Page<Line> {
+  // A page has the first of the learners who lack night hours, and nobody else. If there are more,
+  // the next page starts just after this one's last.
+  claim if succeeds {
+    any requirements.current(_) returned required {
+      is_first_page(result, lacking_night(logbooks_read(), required), paging.limit)
+    }
+  }
+
+  // The report doesn't end while there are learners that it hasn't read.
+  claim if succeeds and result.next is none { has_read_all() }
+
+  // Each batch follows on from the one before, so nobody is passed over.
+  claim before read_batch(_, _, start) { start == last_id_read(paging.after) }
+
   user = access.as_user(admin)
+  required = requirements.current(edit tx)
 
   // One more than a page tells whether there's another page.
-  found = find_shortfalls(edit tx, user, paging.after, paging.limit + 1)
+  found = find_shortfalls(edit tx, user, required, paging.after, paging.limit + 1)
   shown = found.first_items(paging.limit)
   teachers = teachers_of(edit tx, user, shown.map(each => each.learner.id))
   Page {
@@ -50,30 +66,65 @@ fn show_report(admin: Admin, edit tx: Tx, paging: Paging) -> Page<Line> {
   }
 }
 
-// This many learners' lessons are in memory at once.
-const batch_size = 200
-
 // Returns the first learners after that id who lack night hours: at least `wanted` of them, unless
-// there aren't so many. It uses the same code as a learner's own hours, so the two always agree.
-fn find_shortfalls(edit tx: Tx, user: User, after: Int, wanted: Int) -> List<Shortfall> {
-  required = requirements.current(edit tx)
+// there aren't so many.
+fn find_shortfalls(
+  edit tx: Tx,
+  user: User,
+  required: Requirements,
+  after: Int,
+  wanted: Int,
+) -> List<Shortfall> {
+  claim if succeeds {
+    result.map(each => each.learner) == lacking_night(logbooks_read(), required)
+  }
+
+  claim if succeeds { result.size >= wanted or has_read_all() }
+  claim before read_batch(_, _, start) { start == last_id_read(after) }
+
   var found = List<Shortfall>(), last_id = after
   while found.size < wanted {
-    learners = tx.all<Learner>("""
-      select id, name from {access.learners_with_visible_hours(user)}
-      where id > {last_id} order by id limit {batch_size}
-      """)
-    last_id = learners.last()?.id else break
+    invariant found.map(each => each.learner) == lacking_night(logbooks_read(), required)
+    invariant last_id == last_id_read(after)
 
-    entries = hours.entries_by_learner(edit tx, user, learners.map(learner => learner.id))
-    for learner in learners {
-      dates = credit.by_date(entries.get(learner.id) else [], required.daily_cap_minutes)
-      totals = credit.totals(dates, required)
-      if totals.night_minutes_lacking > 0 { found.push(Shortfall { learner, totals }) }
+    batch = read_batch(edit tx, user, last_id)
+    last_id = batch.last()?.learner.id else break
+    found.append(shortfalls_in(batch, required))
+  }
+
+  found
+}
+
+// This uses the same code as a learner's own hours, so the two always agree.
+fn shortfalls_in(logbooks: [Logbook], required: Requirements) -> List<Shortfall> {
+  claim result.map(each => each.learner) == lacking_night(logbooks, required)
+
+  var found = List<Shortfall>()
+  for at, logbook in logbooks {
+    invariant found.map(each => each.learner) == lacking_night(logbooks[..at], required)
+
+    totals = credit.totals(credit.by_date(logbook.entries, required.daily_cap_minutes), required)
+    if totals.night_minutes_lacking > 0 {
+      found.push(Shortfall { learner: logbook.learner, totals })
     }
   }
 
   found
+}
+
+// This many learners' lessons are in memory at once.
+const batch_size = 200
+
+// Returns the next learners after that id, in order of id, whether or not they have any lessons.
+fn read_batch(edit tx: Tx, user: User, after: Int) -> List<Logbook> {
+  learners = tx.all<Learner>("""
+    select id, name from {access.learners_with_visible_hours(user)}
+    where id > {after} order by id limit {batch_size}
+    """)
+  if learners.is_empty() { return [] }
+
+  var entries = hours.entries_by_learner(edit tx, user, learners.map(learner => learner.id))
+  learners.map(learner => Logbook { learner, entries: entries.swap_remove(learner.id) else [] })
 }
 
 data TeachingRow is Row { learner_id: Int, teaching: Teaching }
@@ -91,3 +142,28 @@ fn teachers_of(edit tx: Tx, user: User, learner_ids: [Int]) -> List<TeachingRow>
     order by last_lesson_at desc
     """)
 }
+
+// ## What the claims mean
+
+spec fn lacking_night(logbooks: [Logbook], required: Requirements) -> [Learner] {
+  logbooks
+    .filter(logbook => {
+      credit.night_earned(logbook.entries, required.daily_cap_minutes) < required.night_hours * 60
+    })
+    .map(logbook => logbook.learner)
+}
+
+spec fn is_first_page(page: Page<Line>, learners: [Learner], limit: Int) -> Bool {
+  listed = page.items.map(line => line.learner)
+  if page.next is some(next) {
+    0 < limit < learners.size
+      and listed == learners[..limit]
+      and next.bytes == signed_decimal(learners[limit - 1].id)
+  } else {
+    listed == learners
+  }
+}
+
+spec fn logbooks_read() -> [Logbook] { read_batch.calls.flat_map(call => call.result else []) }
+spec fn last_id_read(after: Int) -> Int { logbooks_read().last()?.learner.id else after }
+spec fn has_read_all() -> Bool { last read_batch returned batch and batch.is_empty() }
