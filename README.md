@@ -56,7 +56,7 @@ A list comes as `{"items":[…],"next":"…"}`. Pass `next` as `?after=` for the
 - A lesson that lacks a signature, or is void, earns nothing.
 - Each date earns all of its cosigned minutes up to the cap, and no more, with night minutes first.
 - A minute counts as night exactly if it's between sunset and sunrise, and nobody is credited with more day or night than they drove.
-- A learner's totals are the sums of those dates, and they're complete exactly when they meet both requirements.
+- A learner's totals are the sums of those dates, and they're complete exactly when they meet both requirements. Those are the totals that their route returns, and they never have more night than was driven in cosigned lessons.
 - A lesson's stretches, its parts on each local date, have every minute from its start to its end once, at the date and time that the given zone's clocks showed. That holds across midnight and any change of the clocks, from 1970 to 9998.
 - Of the learners that the night report reads, a page has the first who lack night hours, and nobody else. It says where the next page starts, and the report doesn't end until the database has no more learners to give.
 - The check on a new lesson's times passes exactly those that are over, start and end on whole minutes, last from a minute to 24 hours, and aren't before 1970. A refusal gives a reason that's true.

@@ -116,6 +116,34 @@ fn capped(driven: Minutes, cap: DailyCap) -> Minutes {
   Minutes { day: min(driven.day, cap - night), night }
 }
 
+// Whatever the dates and the cap, nobody earns more night than they drove in cosigned lessons. So
+// a learner who drove too little of it can't be told that they're done, or be left off the report.
+pub proof fn night_is_never_made_up(entries: [Entry], cap: DailyCap) {
+  claim night_earned(entries, cap) <= entries.sum(entry => cosigned_night(entry))
+
+  // Each entry's night is counted on exactly one of the dates.
+  dates = cosigned_dates(entries)
+  prove every entry in entries {
+    cosigned_night(entry)
+      == dates.sum(date => if entry.stretch.date == date { cosigned_night(entry) } else { 0 })
+  } by {
+    counted_once(dates, entry.stretch.date, cosigned_night(entry))
+  }
+
+  sum_by_rows_or_columns(
+    dates,
+    entries,
+    (date, entry) => if entry.stretch.date == date { cosigned_night(entry) } else { 0 },
+    date => night_driven(entries, date),
+    entry => cosigned_night(entry),
+  )
+}
+
+proof fn counted_once(dates: [Date], wanted: Date, minutes: Int) {
+  claim dates.sum(date => if wanted == date { minutes } else { 0 })
+    == dates.count_of(wanted) * minutes
+}
+
 // ## What the claims mean
 
 spec fn is_signed_by_both(entry: Entry) -> Bool {
@@ -146,8 +174,17 @@ spec fn night_driven(entries: [Entry], date: Date) -> Int {
   })
 }
 
+spec fn cosigned_night(entry: Entry) -> Int {
+  if not is_signed_by_both(entry) { return 0 }
+  minutes_of(entry).count(minute => entry.sun.is_down_at(minute))
+}
+
 // Each date that has a cosigned lesson, once.
 spec fn cosigned_dates(entries: [Entry]) -> [Date] {
+  claim every date: Date {
+    result.count_of(date) == if entries.any(entry => counts_on(entry, date)) { 1 } else { 0 }
+  }
+
   last = entries.last() else return []
   earlier = cosigned_dates(entries[..entries.size - 1])
   is_new = is_signed_by_both(last) and not earlier.has(last.stretch.date)
@@ -158,7 +195,7 @@ pub spec fn night_earned(entries: [Entry], cap: Int) -> Int {
   cosigned_dates(entries).sum(date => min(night_driven(entries, date), cap))
 }
 
-spec fn all_earned(entries: [Entry], cap: Int) -> Int {
+pub spec fn all_earned(entries: [Entry], cap: Int) -> Int {
   cosigned_dates(entries).sum(date => min(all_driven(entries, date), cap))
 }
 

@@ -25,6 +25,13 @@ data HoursView is Json {
 }
 
 fn show_hours(user: User, edit tx: Tx, id: Int) -> HoursView {
+  // The reply has what this learner's entries earn, under the requirements that it shows.
+  claim if succeeds {
+    any entries_by_learner(_, _, _) returned found {
+      shows_what_is_earned(result, found.get(id) else [])
+    }
+  }
+
   learner = error.found(tx.find<Learner>(access.learners_with_visible_hours(user), id))
   required = requirements.current(edit tx)
   entries = entries_by_learner(edit tx, user, [id]).get(id) else []
@@ -55,4 +62,16 @@ pub fn entries_by_learner(edit tx: Tx, user: User, learner_ids: [Int]) -> Map<In
   var entries = Map<Int, List<Entry>>()
   for row in rows { entries.get_or_insert(row.learner_id, []).push(row.entry) }
   entries
+}
+
+// ## What the claims mean
+
+spec fn shows_what_is_earned(view: HoursView, entries: [Entry]) -> Bool {
+  (totals, required) = (view.totals.value, view.requirements)
+  night = credit.night_earned(entries, required.daily_cap_minutes)
+  all = credit.all_earned(entries, required.daily_cap_minutes)
+  totals.night_minutes == night
+    and totals.total_minutes == all
+    and totals.is_complete
+      == (night >= required.night_hours * 60 and all >= required.total_hours * 60)
 }
