@@ -1,5 +1,6 @@
 // Runs generated actions on the server and on a slow model, and compares them. The model is written
 // from the spec and goes a minute at a time. It calls none of the server's code.
+import json
 import keys
 import time
 import server/scenarios
@@ -8,10 +9,59 @@ import ./school { Person, add_instructor, add_learner, admin, with_server }
 with scenarios
 with Keys, keys.KeyChecks = school.fake_keys()
 
-// Times are in minutes from the start of February 1 in UTC, and day 0 is February 1.
-const origin = Moment.from_seconds(1_801_440_000)
+// Times are in minutes from the start of day 0 in UTC. In the two western zones, the clocks change
+// early on day 1.
+type Season = spring | autumn
 const day_count = 4
-const zones: [(Str, Int); 2] = [("UTC", 0), ("Asia/Kolkata", 330)]
+
+fn Season.origin(self) -> Moment {
+  text: Str = if self == :spring { "2025-03-08T00:00:00Z" } else { "2025-11-01T00:00:00Z" }
+  time.parse(text) else panic("that's a time")
+}
+
+fn Season.date(self, day: Int) -> Text { "{time.date(@origin() + 24h * day)}" }
+
+table Place | time_zone: Str {
+  greenwich | "UTC"
+  kolkata   | "Asia/Kolkata"
+  denver    | "America/Denver"
+  havana    | "America/Havana"
+}
+
+// How many minutes the local clocks are ahead of UTC. Havana's change skips or repeats the hour
+// after midnight.
+table Place.offset(self, season: Season, minute: Int) -> Int {
+  :greenwich | _       | _ => 0
+  :kolkata   | _       | _ => 330
+  :denver    | :spring | _ => if minute < 33 * 60 { -420 } else { -360 }
+  :denver    | :autumn | _ => if minute < 32 * 60 { -360 } else { -420 }
+  :havana    | :spring | _ => if minute < 29 * 60 { -300 } else { -240 }
+  :havana    | :autumn | _ => if minute < 29 * 60 { -240 } else { -300 }
+}
+
+// What the sun does on one date. All but the first are what it does near the poles.
+type Sky = usual(Shift) | sets_after_midnight(Shift) | rises_and_stays_up(Shift) | up | down
+
+fn Sky.is_dark_at(self, minute: Int) -> Bool {
+  match self {
+    :usual(shift) => not (7 * 60 - shift <= minute < 17 * 60 + shift)
+    :sets_after_midnight(shift) => shift <= minute < 4 * 60
+    :rises_and_stays_up(shift) => minute < shift
+    :up => false
+    :down => true
+  }
+}
+
+// The sunrise and sunset that NOTES.md tells an administrator to supply.
+fn Sky.times(self) -> (Int, Int) {
+  match self {
+    :usual(shift) => (7 * 60 - shift, 17 * 60 + shift)
+    :sets_after_midnight(shift) => (4 * 60, shift)
+    :rises_and_stays_up(shift) => (shift, 24 * 60)
+    :up => (0, 24 * 60)
+    :down => (12 * 60, 12 * 60)
+  }
+}
 
 type Which = Int where 0 <= it <= 1
 type Hour = Int where 0 <= it <= 47
@@ -21,7 +71,7 @@ type Day = Int where 0 <= it < day_count
 type Shift = Int where 0 <= it <= 200
 type Signers = nobody | instructor | learner | both
 
-data Booking { instructor: Which, learner: Which, place: Which, hour: Hour, length: Length }
+data Booking { instructor: Which, learner: Which, place: Place, hour: Hour, length: Length }
 
 type Action =
   | record(Booking, Signers)
@@ -30,18 +80,21 @@ type Action =
   | learner_voids_latest
   | admin_voids_oldest
   | set_cap(Cap)
-  | move_sun(Which, Day, Shift)
+  | move_sun(Place, Day, Sky)
 
 data Lesson { id: Int, booking: Booking, has_instructor: Bool = false, has_learner: Bool = false }
+
+fn Lesson.is_cosigned(self) -> Bool { @has_instructor and @has_learner }
 
 // Lessons start in the afternoon or later, so that many meet a sunset or a midnight.
 fn Booking.start(self) -> Int { (16 + @hour) * 60 }
 fn Booking.has(self, minute: Int) -> Bool { @start() <= minute < @start() + @length }
 
 data Model {
+  season: Season,
   lessons: List<Lesson> = [],  // Those that aren't void.
   cap: Int = 120,
-  sun: Map<(Int, Int), (Int, Int)> = Map(),
+  skies: Map<(Place, Int), Sky> = Map(),
 }
 
 fn Model.clashes(self, new: Booking) -> Bool {
@@ -56,43 +109,71 @@ fn range_of(booking: Booking) -> List<Int> {
   List.filled_by(booking.length, i => booking.start() + i)
 }
 
-// Hands out each date's allowance a minute at a time, to the night and then to the day.
-fn Model.day_and_night(self, learner: Which) -> (Int, Int) {
-  var used = Map<Int, Int>(), day = 0, night = 0
+data Tally { driven_day: Int = 0, driven_night: Int = 0, day: Int = 0, night: Int = 0 }
+
+// Returns a tally for each day. It hands out a date's allowance a minute at a time, to the night
+// and then to the day.
+fn Model.tallies(self, learner: Which) -> List<Tally> {
+  var tallies = List.filled(day_count, Tally {})
   for wants_night in [true, false] {
     for lesson in @lessons {
       booking = lesson.booking
-      if booking.learner != learner or not (lesson.has_instructor and lesson.has_learner) {
-        continue
-      }
+      if booking.learner != learner or not lesson.is_cosigned() { continue }
 
       for minute in range_of(booking) {
-        local = minute + zones[booking.place].1
-        (sunrise, sunset) = @sun[(booking.place, local / 1440)]
-        is_night = not (sunrise <= local % 1440 < sunset)
-        if is_night != wants_night or (used.get(local / 1440) else 0) == @cap { continue }
-        used.increment(local / 1440)
-        if is_night { night += 1 } else { day += 1 }
+        local = minute + booking.place.offset(@season, minute)
+        is_night = @skies[(booking.place, local / 1440)].is_dark_at(local % 1440)
+        if is_night != wants_night { continue }
+
+        edit tally = tallies[local / 1440]
+        if is_night { tally.driven_night += 1 } else { tally.driven_day += 1 }
+        if tally.day + tally.night == @cap { continue }
+        if is_night { tally.night += 1 } else { tally.day += 1 }
       }
     }
   }
 
-  (day, night)
+  tallies
 }
 
-data World { instructors: [Person; 2], learners: [Person; 2], places: [Int; 2], model: Model }
+// The `dates` that a learner with these tallies should be shown.
+fn dates_json(season: Season, tallies: [Tally]) -> Text {
+  var dates = List<Text>()
+  for day, tally in tallies {
+    if tally.driven_day + tally.driven_night == 0 { continue }
+    dates.push(
+      json.object()
+        .put("date", season.date(day))
+        .object(
+          "driven",
+          json.object().put("day", tally.driven_day).put("night", tally.driven_night),
+        )
+        .object("credited", json.object().put("day", tally.day).put("night", tally.night))
+        .finish()
+    )
+  }
 
-fn World.new() -> World {
+  "[{dates.join(",")}]"
+}
+
+data World { instructors: [Person; 2], learners: [Person; 2], places: List<Int>, model: Model }
+
+fn World.new(season: Season) -> World {
   var world = World {
     instructors: [add_instructor("Ivy"), add_instructor("Jon")],
     learners: [add_learner("Ann"), add_learner("Bo")],
-    places: [school.add_location("West", zones[0].0), school.add_location("East", zones[1].0)],
-    model: Model {},
+    places: Place.all.map(place => school.add_location(place.name, place.time_zone)),
+    model: Model { season },
   }
 
+  // Havana starts with a polar sun, so that short lists of actions meet one too.
+  polar: [Sky; 4] = [:down, :sets_after_midnight(20), :up, :rises_and_stays_up(50)]
   world.act(:set_cap(120))
-  for place in 0..2 {
-    for day in 0..day_count { world.act(:move_sun(place, day, 7 * day + place)) }
+  for place in Place.all {
+    for day in 0..day_count {
+      sky: Sky = if place == :havana { polar[day] } else { :usual(7 * day + Int(place)) }
+      world.act(:move_sun(place, day, sky))
+    }
   }
 
   world
@@ -103,11 +184,11 @@ fn clock(minute: Int) -> Text { "{(minute / 60).zero_pad(2)}:{(minute % 60).zero
 fn World.act(edit self, action: Action) {
   match action {
     :record(booking, signers) => {
-      starts_at = origin + 1m * booking.start()
+      starts_at = @model.season.origin() + 1m * booking.start()
       reply = school.record(
         @instructors[booking.instructor],
         @learners[booking.learner],
-        @places[booking.place],
+        @places[Int(booking.place)],
         time.format(starts_at),
         time.format(starts_at + 1m * booking.length),
       )
@@ -132,7 +213,7 @@ fn World.act(edit self, action: Action) {
       }
     }
     :learner_voids_latest => if @model.lessons.last() is some(lesson) {
-      is_cosigned = lesson.has_instructor and lesson.has_learner
+      is_cosigned = lesson.is_cosigned()
       status = school.void(@learners[lesson.booking.learner].client, lesson.id).status()
       expect status == if is_cosigned { 403 } else { 200 }
       if not is_cosigned { _ = @model.lessons.pop() }
@@ -144,12 +225,12 @@ fn World.act(edit self, action: Action) {
       expect school.set_requirements(3, 1, cap).status() == 200
       @model.cap = cap
     }
-    :move_sun(place, day, shift) => {
-      (sunrise, sunset) = (7 * 60 - shift, 17 * 60 + shift)
-      date = "2027-02-0{day + 1}"
-      expect school.supply_sun(@places[place], [date], clock(sunrise), clock(sunset)).status()
-        == 204
-      @model.sun[(place, day)] = (sunrise, sunset)
+    :move_sun(place, day, sky) => {
+      (sunrise, sunset) = sky.times()
+      date = @model.season.date(day)
+      reply = school.supply_sun(@places[Int(place)], [date], clock(sunrise), clock(sunset))
+      expect reply.status() == 204
+      @model.skies[(place, day)] = sky
     }
   }
 }
@@ -158,8 +239,10 @@ fn World.compare(self) {
   report = admin().get("/reports/night-shortfall")
   var line = 0
   for which, learner in @learners {
-    (day, night) = @model.day_and_night(which)
+    tallies = @model.tallies(which)
+    (day, night) = (tallies.sum(tally => tally.day), tallies.sum(tally => tally.night))
     hours = learner.client.get("/learners/{learner.id}/hours")
+    expect hours.json_at("dates") == dates_json(@model.season, tallies)
     expect (hours.int_at("day_minutes"), hours.int_at("night_minutes")) == (day, night)
     expect hours.json_at("is_complete") == "{night >= 60 and day + night >= 180}"
     if night >= 60 { continue }
@@ -180,13 +263,33 @@ fn World.compare(self) {
 
 type Actions = List<Action> where it.size <= 16
 
-test "the server agrees with a minute-by-minute model" (actions: Actions) {
-  set_time_limit(5m)
+fn compare_after_each(season: Season, actions: [Action]) {
   with_server(() => {
-    var world = World.new()
+    var world = World.new(season)
     for action in actions {
       world.act(action)
       world.compare()
     }
   })
+}
+
+test "the server agrees with a minute-by-minute model" (season: Season, actions: Actions) {
+  set_time_limit(5m)
+  compare_after_each(season, actions)
+}
+
+// A quick run generates few lists, so this one meets each midnight, dusk, dawn and change of the
+// clocks every time.
+test "the server agrees with the model on lessons that fill two days" {
+  set_time_limit(5m)
+  (season, place) = (each(Season.spring, Season.autumn), each(Place.all))
+  lessons = List.filled_by(8, i => Action.record_and_cosign(Booking {
+    instructor: i % 2,
+    learner: 0,
+    place,
+    hour: 6 * i,
+    length: 360,
+  }))
+
+  compare_after_each(season, lessons + [Action.set_cap(300), Action.set_cap(20)])
 }
