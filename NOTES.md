@@ -19,6 +19,7 @@
 - Administrators issue every token, so they're trusted not to sign with someone else's. `ADMIN_TOKEN` signs in as account 1, and only changing that setting ends it.
 - A lesson is recorded once it's over. It starts and ends on whole minutes, lasts at most 24 hours, and isn't before 1970.
 - A pending lesson blocks its two people's time, and a void one doesn't. One lesson may start as another ends, even at another location.
+- An instructor whose entry overlaps another instructor's lesson is told only that the learner was busy. Lesson ids count up across the school, so they show how many lessons others have recorded.
 - Signing a lesson twice changes nothing. A void lesson can't be signed or restored.
 - The minute that begins at sunset is night, and the one that begins at sunrise is day.
 - Where the sun sets after midnight, give that sunset on the date whose early hours it falls in. A sunset before the sunrise is refused as a slip unless the sun rises before noon.
