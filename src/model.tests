@@ -291,5 +291,11 @@ test "the server agrees with the model on lessons that fill two days" {
     length: 360,
   }))
 
-  compare_after_each(season, lessons + [Action.set_cap(300), Action.set_cap(20)])
+  changes: List<Action> = [
+    :set_cap(300),
+    :move_sun(place, 1, :sets_after_midnight(10)),
+    :move_sun(place, 2, :down),
+    :set_cap(20),
+  ]
+  compare_after_each(season, lessons + changes)
 }
