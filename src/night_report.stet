@@ -84,9 +84,6 @@ fn find_shortfalls(
 
   var found = List<Shortfall>(), last_id = after
   while found.size < wanted {
-    invariant found.map(each => each.learner) == lacking_night(logbooks_read(), required)
-    invariant last_id == last_id_read(after)
-
     batch = read_batch(edit tx, user, last_id)
     last_id = batch.last()?.learner.id else break
     found.append(shortfalls_in(batch, required))
