@@ -71,7 +71,10 @@ spec fn shows_what_is_earned(view: HoursView, entries: [Entry]) -> Bool {
   night = credit.night_earned(entries, required.daily_cap_minutes)
   all = credit.all_earned(entries, required.daily_cap_minutes)
   totals.night_minutes == night
+    and totals.day_minutes == all - night
     and totals.total_minutes == all
+    and totals.night_minutes_lacking == max(required.night_hours * 60 - night, 0)
+    and totals.total_minutes_lacking == max(required.total_hours * 60 - all, 0)
     and totals.is_complete
       == (night >= required.night_hours * 60 and all >= required.total_hours * 60)
 }
