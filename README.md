@@ -52,19 +52,30 @@ In another shell with the same `ADMIN_TOKEN`, this takes an empty school to its 
 A list comes as `{"items":[…],"next":"…"}`. Pass `next` as `?after=` for the following page, and `?limit=` for a shorter one. An error comes as `{"error":"…"}`, often with a `code` or a `field`. A write that's sent again with the same `Idempotency-Key` header is only done once, except that each request for a token gets a new one.
 
 ## What's checked, and how
-**Proved,** for any lessons, sun times and requirements that the credit code is given:
+**Proved,** for any lessons, sun times and requirements that the code reads from the database:
 - A lesson that lacks a signature, or is void, earns nothing.
 - Each date earns all of its cosigned minutes up to the cap, and no more, with night minutes first.
 - A minute counts as night exactly if it's between sunset and sunrise, and nobody is credited with more day or night than they drove.
-- A learner's totals are the sums of those dates, and they're complete exactly when they meet both requirements. Those are the totals that their route returns, and they never have more night than was driven in cosigned lessons.
-- A lesson's stretches, its parts on each local date, have every minute from its start to its end once, at the date and time that the given zone's clocks showed. That holds across midnight and any change of the clocks, from 1970 to 9998.
-- Of the learners that the night report reads, a page has the first who lack night hours, and nobody else. It says where the next page starts, and the report doesn't end until the database has no more learners to give.
-- The check on a new lesson's times passes exactly those that are over, start and end on whole minutes, last from a minute to 24 hours, and aren't before 1970. A refusal gives a reason that's true.
+- The totals in a learner's hours are the sums of those dates, and they're complete exactly when they meet both requirements.
+- Of the learners that the night report reads, a page has the first who lack night hours, and nobody else. If there are more, the next page starts just after its last. Each read starts where the one before ended, and the report doesn't end until a read finds nobody.
+- The check on a new lesson's times passes exactly those that are over, start and end on whole minutes, last from a minute to 24 hours, and aren't before 1970. If it refuses, its reason is true.
+- A new lesson's *stretches*, its parts on each local date, have every minute from its start to its end once, at the date and time that the given zone's clocks showed. That holds across midnight and any change of the clocks, from 1970 to 9998.
 
-**Enforced by the database** on every write, and tested: nobody is in two lessons at once, only a lesson's two people have signatures on it, a lesson's people, place and times never change, only an administrator voids a cosigned one, nobody signs a void one, and an account's role and a location's zone never change.
+The proofs don't see what a SQL statement does or how a reply is written as JSON, and they trust the built-in list of time zones. Those about a route cover the requests that it answers, so that it accepts a valid one is only tested.
 
-Credit is read from a lesson's stretches. The database saves a lesson only with stretches that are at its location and add up to its length, and none can be added, changed or removed later. It checks their dates and times only loosely: each has to be between 12 hours behind UTC and 14 ahead. Postgres's own time zones can be older than the server's, so an exact check would refuse real lessons.
+**Enforced by the database** on every write, and tested:
+- Nobody is in two lessons at once.
+- Only a lesson's two people have signatures on it, none is changed or removed, and none is added to a void lesson.
+- Only an administrator voids a cosigned lesson, and nobody restores one.
+- A lesson's people, place and times never change, and nor does an account's role or a location's zone.
+- A lesson is saved with stretches that are at its location and add up to its length. None can be added, changed or removed later, so a signed lesson can't gain a minute.
+- A stretch's local time is between 12 hours behind UTC and 14 ahead. The database doesn't check it against the location's own zone, since Postgres's zones can be older than the server's, and it would then refuse real lessons.
 
-**Only tested:** finding the right lessons, signatures and sun times to give the credit code, finding a location's zone, saving the stretches that were worked out, reading the learners for the night report, the minutes and instructors that it shows beside each, and who may see or do what. The tests compare the server with a minute-by-minute model, crash it during a write, and race two real copies.
+**Only tested:**
+- Finding the right learners, lessons, signatures, sun times, requirements and zone to give the proved code, and saving the stretches that it returns.
+- The list of dates in a learner's hours, and the minutes and instructors beside each learner in the report, as the routes send them.
+- Who may see or do what. The tests try every route as an outsider, and check that its reply is the same with and without someone else's lesson. Recording a lesson is the exception, as NOTES.md says.
+
+The tests also compare each date's credit with a minute-by-minute model, in zones on both sides of UTC, across changes of the clocks and under a polar sun. They crash the server during a write, and race two real copies.
 
 Credit is worked out on each read, so the report's time grows with the lessons that it has to pass over. A page that passed over 10,000 learners with 100 lessons each took 6 seconds, and a request may take 30.
