@@ -1,58 +1,10 @@
 #!/usr/bin/env python3
 """Runs two copies of the built server on one database. Races them, and sends the largest requests."""
-import datetime
-import json
 import os
-import subprocess
 import time
-import urllib.error
-import urllib.request
 from concurrent.futures import ThreadPoolExecutor
 
-ADMIN = "a token for this script alone"
-PORTS = [int(os.environ["PORT"]), int(os.environ["PORT"]) + 1]
-FIRST_DAY = datetime.date(2020, 1, 1)
-
-
-def call(token, method, path, body=None, copy=0):
-    request = urllib.request.Request(
-        f"http://127.0.0.1:{PORTS[copy]}{path}",
-        method=method,
-        data=None if body is None else json.dumps(body, separators=(",", ":")).encode(),
-        headers={"authorization": f"Bearer {token}", "content-type": "application/json"},
-    )
-    try:
-        with urllib.request.urlopen(request, timeout=60) as reply:
-            return reply.status, json.loads(reply.read() or "null")
-    except urllib.error.HTTPError as refusal:
-        return refusal.code, json.loads(refusal.read())
-
-
-def succeed(*arguments):
-    status, body = call(*arguments)
-    assert status < 300, (arguments[1:3], status, body)
-    return body
-
-
-def wait_for_servers():
-    deadline = time.monotonic() + 60
-    for copy in range(2):
-        while True:
-            try:
-                call(ADMIN, "GET", "/me", copy=copy)
-                break
-            except urllib.error.URLError:
-                assert time.monotonic() < deadline, "the server didn't start"
-                time.sleep(0.1)
-
-
-def add_person(role):
-    id = succeed(ADMIN, "POST", "/accounts", {"name": "é" * 200, "role": role})["id"]
-    return id, succeed(ADMIN, "POST", f"/accounts/{id}/token")["token"]
-
-
-def day(number):
-    return str(FIRST_DAY + datetime.timedelta(days=number))
+from school import ADMIN, add_person, call, day, run_sql, servers, succeed
 
 
 def lesson(learner, location, starts_at, ends_at):
@@ -132,7 +84,7 @@ def report_of_large_school(location, size):
         insert into stretch (lesson_id, location_id, date, start_time, end_time)
           select id, {location}, '{day(d)}', '17:30', '18:30' from added;
         """ for d in range(100))
-    subprocess.run(["psql", "-q", "-v", "ON_ERROR_STOP=1", os.environ["DATABASE_URL"]], check=True, text=True, input=f"""
+    run_sql(f"""
         insert into account (id, name, role)
           select {first} + 2 * n + side, 'Person', (array['learner', 'instructor'])[side + 1]
           from generate_series(1, {size}) n, generate_series(0, 1) side;
@@ -150,19 +102,9 @@ def report_of_large_school(location, size):
     assert line["instructors"][0]["pending_lessons"] == 100, line
 
 
-servers = [
-    subprocess.Popen([os.environ["PROGRAM"]], env={**os.environ, "PORT": str(port), "ADMIN_TOKEN": ADMIN})
-    for port in PORTS
-]
-try:
-    wait_for_servers()
+with servers(copies=2):
     succeed(ADMIN, "PUT", "/requirements", {"total_hours": 50, "night_hours": 10, "daily_cap_minutes": 400})
     town = add_location_with_three_years()
     race(town)
     report_of_several_batches(longest_lesson(town))
     report_of_large_school(town, size=int(os.environ.get("LEARNERS", 500)))
-finally:
-    for server in servers:
-        server.terminate()
-    for server in servers:
-        server.wait()
