@@ -1,0 +1,39 @@
+#!/usr/bin/env python3
+"""Reads hours and the report from the built server, for learners who have very many lessons."""
+from school import ADMIN, add_person, day, run_sql, servers, succeed
+
+
+def add_town():
+    town = succeed(ADMIN, "POST", "/locations", {"name": "Town", "time_zone": "UTC"})["id"]
+    days = [{"date": day(n), "sunrise": "07:00", "sunset": "18:00"} for n in range(501)]
+    succeed(ADMIN, "POST", f"/locations/{town}/sun-times", {"days": days})
+    return town
+
+
+def load(statements):
+    """Saves rows that the routes would, but skips the database's rules, which would take minutes."""
+    tables = ["lesson", "stretch", "signature"]
+    off, on = ("".join(f"alter table {table} {verb} trigger user;" for table in tables) for verb in ["disable", "enable"])
+    run_sql(f"begin; {off} {statements}; {on} commit; analyze account, sun_time, {', '.join(tables)}")
+
+
+def flood_of_false_entries(town):
+    """An instructor records the same minute again and again, and voids it each time."""
+    (instructor, _), (learner, token) = add_person("instructor"), add_person("learner")
+    reads = [(token, f"/learners/{learner}/hours"), (ADMIN, "/reports/night-shortfall")]
+    before = [succeed(caller, "GET", path) for caller, path in reads]
+    load(f"""
+        with added as (
+          insert into lesson (learner_id, instructor_id, location_id, starts_at, ends_at, voided_at, voided_by, void_reason)
+          select {learner}, {instructor}, {town}, '{day(0)} 20:00Z', '{day(0)} 20:01Z', now(), {instructor}, 'Oops'
+          from generate_series(1, 250000) returning id)
+        insert into stretch (lesson_id, location_id, date, start_time, end_time)
+          select id, {town}, '{day(0)}', '20:00', '20:01' from added
+        """)
+    assert [succeed(caller, "GET", path) for caller, path in reads] == before
+
+
+with servers(copies=1):
+    succeed(ADMIN, "PUT", "/requirements", {"total_hours": 50, "night_hours": 10, "daily_cap_minutes": 400})
+    town = add_town()
+    flood_of_false_entries(town)
