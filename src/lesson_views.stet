@@ -91,7 +91,7 @@ fn list_lessons(
 }
 
 // This is `Standing.status`, for the database to filter by.
-fn has_status(status: Status) -> sql.Where<Lesson> {
+pub fn has_status(status: Status) -> sql.Where<Lesson> {
   match status {
     :pending => "voided_at is null and num_nulls(instructor_signed_at, learner_signed_at) > 0"
     :cosigned => "voided_at is null and num_nulls(instructor_signed_at, learner_signed_at) = 0"
