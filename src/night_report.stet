@@ -12,7 +12,10 @@ import ./lesson_views
 import ./requirements { Requirements }
 
 pub fn add_routes(edit router: http.Router<Text>) {
-  router.query("GET /reports/night-shortfall", show_report)
+  // Without a time limit of its own, only two long reports could run on a core at once.
+  router.with(http.Options { time_limit: 30s }, group => {
+    group.query("GET /reports/night-shortfall", show_report)
+  })
 }
 
 // `after` is a learner's id.
