@@ -121,3 +121,15 @@ test "only the learner and an administrator see a learner's hours" {
     expect admin().get("/learners/{ivy.id}/hours").status() == 404
   })
 }
+
+// Vorkuta is so far east in its zone that the sun is lowest at about 22:40.
+test "a short night may begin and end before midnight" {
+  with_server(() => {
+    (ivy, ann) = (add_instructor("Ivy"), add_learner("Ann"))
+    vorkuta = school.add_location("Vorkuta", "Europe/Moscow")
+    _ = set_requirements(50, 10, 180)
+    expect supply_sun(vorkuta, ["2026-05-26"], "23:40", "21:40").status() == 204
+    _ = cosign(ivy, ann, vorkuta, "2026-05-26T21:00:00+03:00", "2026-05-27T00:00:00+03:00")
+    expect day_and_night(ann) == (60, 120)
+  })
+}
