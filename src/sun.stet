@@ -13,6 +13,19 @@ pub data Sun is Json, Row { sunrise: ClockTime, sunset: ClockTime }
 // A sun that sets after midnight is up again by noon. If it isn't, the two times were probably
 // entered the wrong way round, which would turn the whole day into night.
 pub fn Sun.looks_swapped(self) -> Bool {
+  // A real sun is never refused, however long its day, wherever it's highest from 09:00 to 16:00.
+  claim every noon in (9 * 60)..=(16 * 60) {
+    every half_day in 0..=(12 * 60) {
+      if @sunrise.minute == (noon - half_day).floor_mod(24 * 60)
+          and @sunset.minute == (noon + half_day).floor_mod(24 * 60) {
+        not result
+      }
+    }
+  }
+
+  // An ordinary day whose times are the wrong way round always is.
+  claim if @sunset.minute < 12 * 60 <= @sunrise.minute { result }
+
   @sunset.minute < @sunrise.minute and @sunrise.minute >= 12 * 60
 }
 
