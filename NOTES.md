@@ -22,7 +22,7 @@
 - An instructor whose entry overlaps another instructor's lesson is told only that the learner was busy. Lesson ids count up across the school, so they show how many lessons others have recorded.
 - Signing a lesson twice changes nothing. A void lesson can't be signed or restored.
 - The minute that begins at sunset is night, and the one that begins at sunrise is day.
-- Where the sun sets after midnight, give that sunset on the date whose early hours it falls in. A sunset before the sunrise is refused as a slip unless the sun rises before noon.
+- Give each sunrise and sunset on the date that it falls in, even if the sun sets after midnight or rises before it. A sunset before the sunrise is refused as a slip, unless the sun rises before noon or sets at 18:00 or later.
 - For a date on which the sun doesn't set, give the sunset as 24:00, and if it doesn't rise either, the sunrise as 00:00. For one on which it stays down, give two equal times.
 - Replacing a date's sun times changes the day and night minutes of lessons that are already signed.
 - When the clocks change, a lesson earns the minutes that really passed.

@@ -56,6 +56,7 @@ A list comes as `{"items":[…],"next":"…"}`. Pass `next` as `?after=` for the
 - A lesson that lacks a signature, or is void, earns nothing.
 - Each date earns all of its cosigned minutes up to the cap, and no more, with night minutes first.
 - A minute counts as night exactly if it's between sunset and sunrise, and nobody is credited with more day or night than they drove.
+- The check for swapped sun times passes a day of any length whose middle is between 09:00 and 16:00. It always refuses a sunset before noon with a sunrise after it.
 - The totals in a learner's hours are the sums of those dates, and they're complete exactly when they meet both requirements.
 - Of the learners that the night report reads, a page has the first who lack night hours, and nobody else. If there are more, the next page starts just after its last. Each read starts where the one before ended, and the report doesn't end until a read finds nobody.
 - The check on a new lesson's times passes exactly those that are over, start and end on whole minutes, last from a minute to 24 hours, and aren't before 1970. If it refuses, its reason is true.

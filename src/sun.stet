@@ -4,20 +4,20 @@ import sql { Row }
 import ./clock_time { ClockTime, MinuteOfDay, minutes_per_day }
 
 // One date's sunrise and sunset at one location. Near the poles:
-// - If the sun sets just after midnight, the sunset comes before the sunrise.
+// - If a short night is all after midnight, or all before it, the sunset comes before the sunrise.
 // - If it doesn't set on this date, the sunset is 24:00. If it doesn't rise either, the sunrise is
 //   00:00.
 // - If it stays down all day, the two are equal.
 pub data Sun is Json, Row { sunrise: ClockTime, sunset: ClockTime }
 
-// A sun that sets after midnight is up again by noon. If it isn't, the two times were probably
-// entered the wrong way round, which would turn the whole day into night.
+// A night that lies within one date is over before noon, or begins in the evening. Otherwise the
+// two times were probably entered the wrong way round, which would turn the whole day into night.
 pub fn Sun.looks_swapped(self) -> Bool {
   // A real sun is never refused, however long its day, wherever it's highest from 09:00 to 16:00.
   claim every noon in (9 * 60)..=(16 * 60) {
-    every half_day in 0..=(12 * 60) {
-      if @sunrise.minute == (noon - half_day).floor_mod(24 * 60)
-          and @sunset.minute == (noon + half_day).floor_mod(24 * 60) {
+    every daylight in 0..=(24 * 60) {
+      if @sunrise.minute == (noon - daylight / 2).floor_mod(24 * 60)
+          and @sunset.minute == (@sunrise.minute + daylight).floor_mod(24 * 60) {
         not result
       }
     }
@@ -26,7 +26,7 @@ pub fn Sun.looks_swapped(self) -> Bool {
   // An ordinary day whose times are the wrong way round always is.
   claim if @sunset.minute < 12 * 60 <= @sunrise.minute { result }
 
-  @sunset.minute < @sunrise.minute and @sunrise.minute >= 12 * 60
+  @sunset.minute < min(@sunrise.minute, 18 * 60) and @sunrise.minute >= 12 * 60
 }
 
 // Whether the minute that begins at `minute` is between a sunset and the next sunrise.
