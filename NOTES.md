@@ -4,6 +4,11 @@
 - **Should a new daily cap reach back to earlier dates?** Here it does, so that no date ever shows more than the cap. Lowering the cap can therefore lower a learner's hours, and raising it again restores them.
 - **Are night hours a part of the required hours, or on top of them?** Here they're a part, as in "50 hours, 10 of them at night".
 - **What if a lesson is on a date that has no sunrise and sunset yet?** Here it's refused until the administrator supplies them, so that night is never guessed.
+- **Should an administrator be able to sign as someone else?** Here one can, by issuing that person's token, and the lesson shows no sign of it. One can also issue a token for account 1, which outlasts their own and a new `ADMIN_TOKEN` until it's revoked. The alternative is that people claim their own tokens, as by e-mail.
+- **May any instructor record any number of lessons, for any learner?** Here they may. So by trying times, one can find out to the minute when a learner was in other lessons, and hundreds of thousands of entries slow that learner's hours and the report by seconds. The alternative is to assign learners to instructors, or to set a quota.
+- **Should unlikely sun times be refused?** Here only swapped ones are. A sunset of 04:36 that was meant as 16:36 is read as an Arctic night, so that evening earns day credit until it's corrected. Catching that reliably needs each location's latitude.
+- **Does the school need two sunsets, or two sunrises, on one date?** Near the poles that happens about once a year. Here a date has one of each, so the minutes between midnight and the one that's left out are counted wrongly.
+- **May the night report return a short page?** Here it reads on until a page is full, so it would run out of time behind some 50,000 learners who are done. The alternative is to stop early with a `next`, but an empty page could then be taken for "nobody".
 
 ## Rules that must always hold
 1. Nobody is in two lessons at once, even if both are entered at the same moment.
@@ -13,10 +18,12 @@
 5. Each minute counts once, on its local date, and no date earns a learner more than the daily cap.
 6. The administrator's report has every learner who lacks night hours, and nobody else.
 7. Learners and instructors see only their own lessons, and only a learner and the administrators see that learner's hours.
+8. What a request reads into memory doesn't grow with the number of pending and void lessons.
 
 ## Other rules
 - An account has one role for good, and a location one time zone. Neither can be renamed or deleted.
-- Administrators issue every token, so they're trusted not to sign with someone else's. `ADMIN_TOKEN` signs in as account 1, and only changing that setting ends it.
+- `ADMIN_TOKEN` signs in as account 1, and only changing that setting ends it.
+- Revoking a token leaves its owner's signatures, so the other person can still cosign a pending lesson.
 - A lesson is recorded once it's over. It starts and ends on whole minutes, lasts at most 24 hours, and isn't before 1970.
 - A pending lesson blocks its two people's time, and a void one doesn't. One lesson may start as another ends, even at another location.
 - An instructor whose entry overlaps another instructor's lesson is told only that the learner was busy. Lesson ids count up across the school, so they show how many lessons others have recorded.

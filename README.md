@@ -47,9 +47,9 @@ In another shell with the same `ADMIN_TOKEN`, this takes an empty school to its 
 | `POST /lessons/:id/void` | See above | Voids it, given `{"reason":"…"}` |
 | `GET /learners/:id/hours` | That learner, or an administrator | The minutes credited and lacking, and what was driven and credited on each date |
 | `GET /reports/night-shortfall` | Administrator | The learners who lack night hours, each with their instructors |
-| `GET /healthz` | Anyone | Says whether the server is ready |
+| `GET /healthz` | Anyone | Says whether the server is ready. It doesn't check the database |
 
-A list comes as `{"items":[…],"next":"…"}`. Pass `next` as `?after=` for the following page, and `?limit=` for a shorter one. An error comes as `{"error":"…"}`, often with a `code` or a `field`. A write that's sent again with the same `Idempotency-Key` header is only done once, except that each request for a token gets a new one.
+A list comes as `{"items":[…],"next":"…"}`. Pass `next` as `?after=` for the following page, and `?limit=` for a shorter one. An error comes as `{"error":"…"}`, often with a `code` or a `field`. A write that's sent again within a day with the same `Idempotency-Key` header is only done once, except that each request for a token gets a new one.
 
 ## What's checked, and how
 **Proved,** for any lessons, sun times and requirements that the code reads from the database:
@@ -76,7 +76,8 @@ The proofs don't see what a SQL statement does or how a reply is written as JSON
 - Finding the right learners, lessons, signatures, sun times, requirements and zone to give the proved code, and saving the stretches that it returns.
 - The list of dates in a learner's hours, and the minutes and instructors beside each learner in the report, as the routes send them.
 - Who may see or do what. The tests try every route as an outsider, and check that its reply is the same with and without someone else's lesson. Recording a lesson is the exception, as NOTES.md says.
+- That no route reads more into memory as pending and void lessons pile up, and that several long reports can run at once.
 
 The tests also compare each date's credit with a minute-by-minute model, in zones on both sides of UTC, across changes of the clocks and under a polar sun. They crash the server during a write, and race two real copies.
 
-Credit is worked out on each read, so the report's time grows with the lessons that it has to pass over. A page that passed over 10,000 learners with 100 lessons each took 6 seconds, and a request may take 30.
+Credit is worked out on each read, so the report's time grows with the lessons that it has to pass over. A page that passed over 10,000 learners with 100 lessons each took 6 seconds and one that passed over 35,000 took 20. A request may take 30.
