@@ -133,3 +133,33 @@ test "a short night may begin and end before midnight" {
     expect day_and_night(ann) == (60, 120)
   })
 }
+
+test "a sunset on the 12-hour clock is refused, so daylight doesn't turn into night" {
+  with_server(() => {
+    (ivy, ann) = (add_instructor("Ivy"), add_learner("Ann"))
+    denver = school.add_location("Denver", "America/Denver")
+    _ = set_requirements(50, 2, 120)
+    expect supply_sun(denver, ["2026-06-21"], "05:32", "20:31").status() == 204
+    _ = cosign(ivy, ann, denver, "2026-06-21T10:00:00-06:00", "2026-06-21T12:00:00-06:00")
+    expect day_and_night(ann) == (120, 0)
+
+    slip = supply_sun(denver, ["2026-06-21"], "05:32", "08:31")
+    expect day_and_night(ann) == (120, 0)
+    expect admin().get("/reports/night-shortfall").int_at("items.0.learner.id") == ann.id
+    expect slip.status() == 400 and slip.text_at("code") == "sun_times_unlikely"
+  })
+}
+
+test "a sunset on the 12-hour clock is refused, so a dark evening doesn't turn into day" {
+  with_server(() => {
+    (ivy, ann) = (add_instructor("Ivy"), add_learner("Ann"))
+    denver = school.add_location("Denver", "America/Denver")
+    _ = set_requirements(50, 2, 120)
+    _ = supply_sun(denver, ["2026-12-01"], "07:02", "16:36")
+    _ = cosign(ivy, ann, denver, "2026-12-01T16:00:00-07:00", "2026-12-01T17:30:00-07:00")
+
+    slip = supply_sun(denver, ["2026-12-01"], "07:02", "04:36")
+    expect day_and_night(ann) == (36, 54)
+    expect slip.status() == 400 and slip.text_at("code") == "sun_times_unlikely"
+  })
+}
