@@ -128,9 +128,26 @@ test "a short night may begin and end before midnight" {
     (ivy, ann) = (add_instructor("Ivy"), add_learner("Ann"))
     vorkuta = school.add_location("Vorkuta", "Europe/Moscow")
     _ = set_requirements(50, 10, 180)
-    expect supply_sun(vorkuta, ["2026-05-26"], "23:40", "21:40").status() == 204
+    expect supply_sun(vorkuta, ["2026-05-26"], "23:40", "21:40", polar: true).status() == 204
     _ = cosign(ivy, ann, vorkuta, "2026-05-26T21:00:00+03:00", "2026-05-27T00:00:00+03:00")
     expect day_and_night(ann) == (60, 120)
+  })
+}
+
+test "the polar mark isn't listed, and changes no minute's credit" {
+  with_server(() => {
+    (ivy, ann) = (add_instructor("Ivy"), add_learner("Ann"))
+    vorkuta = school.add_location("Vorkuta", "Europe/Moscow")
+    _ = set_requirements(50, 10, 120)
+
+    // With the second sunrise, it's an ordinary date.
+    sunrise: Str = each("23:40", "03:40")
+    expect supply_sun(vorkuta, ["2026-05-26"], sunrise, "21:40", polar: true).status() == 204
+    expect admin().get("/locations/{vorkuta}/sun-times").json_at("items.0")
+      == `{"date":"2026-05-26","sunrise":"?","sunset":"21:40"}`.replace("?", sunrise)
+
+    _ = cosign(ivy, ann, vorkuta, "2026-05-26T21:00:00+03:00", "2026-05-26T22:00:00+03:00")
+    expect day_and_night(ann) == (40, 20)
   })
 }
 

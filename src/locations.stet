@@ -56,30 +56,42 @@ fn list_sun_times(
   tx.page<SunTime>(days, "date", paging.page())
 }
 
-data SuppliedSunTimes is Json { days: List<SunTime> }
+// `polar` says that the times are meant, however unlikely they look. It isn't saved.
+data SuppliedDay is Json { date: Date, sunrise: ClockTime, sunset: ClockTime, polar: Bool = false }
+
+fn SuppliedDay.sun(self) -> Sun { Sun { sunrise: @sunrise, sunset: @sunset } }
+
+fn SuppliedDay.without_mark(self) -> SunTime {
+  SunTime { date: @date, sunrise: @sunrise, sunset: @sunset }
+}
+
+data SuppliedSunTimes is Json { days: List<SuppliedDay> }
 data SunTimeRow is Row { location_id: Int, day: SunTime }
 
 // Adds these dates, or replaces their times, and leaves the other dates alone. Credit is worked out
 // whenever it's read, so a replaced time also corrects the lessons that are already recorded.
 fn supply_sun_times(admin: Admin, edit tx: Tx, id: Int, supplied: SuppliedSunTimes) {
   _ = error.found(tx.find<Location>(access.locations(), id))
+  check_days(supplied.days)
+  _ = tx.insert_all(
+    access.sun_times_for_admin(admin),
+    supplied.days.map(day => SunTimeRow { location_id: id, day: day.without_mark() }),
+    "(location_id, date) do update set sunrise = excluded.sunrise, sunset = excluded.sunset",
+  )
+}
 
+// Fails for the first entry that can't be saved.
+fn check_days(days: [SuppliedDay]) {
   var dates = Set<Date>()
-  for index, day in supplied.days {
+  for index, day in days {
     if dates.has(day.date) {
       fail error.bad_request("days[{index}] repeats a date.", code: "repeated_date")
     }
 
-    if (Sun { sunrise: day.sunrise, sunset: day.sunset }).looks_swapped() {
+    if day.sun().looks_swapped() {
       fail error.bad_request("days[{index}] has its sunset first.", code: "sun_times_swapped")
     }
 
     dates.add(day.date)
   }
-
-  _ = tx.insert_all(
-    access.sun_times_for_admin(admin),
-    supplied.days.map(day => SunTimeRow { location_id: id, day }),
-    "(location_id, date) do update set sunrise = excluded.sunrise, sunset = excluded.sunset",
-  )
 }

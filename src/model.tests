@@ -228,7 +228,8 @@ fn World.act(edit self, action: Action) {
     :move_sun(place, day, sky) => {
       (sunrise, sunset) = sky.times()
       date = @model.season.date(day)
-      reply = school.supply_sun(@places[Int(place)], [date], clock(sunrise), clock(sunset))
+      polar = sky is not :usual(_)
+      reply = school.supply_sun(@places[Int(place)], [date], clock(sunrise), clock(sunset), polar)
       expect reply.status() == 204
       @model.skies[(place, day)] = sky
     }

@@ -39,13 +39,23 @@ pub fn add_location(name: Str, time_zone: Str) -> Int {
   admin().post("/locations", body).int_at("id")
 }
 
-// Supplies the same times for each of `dates`.
-pub fn supply_sun(location: Int, dates: [Str], sunrise: Str, sunset: Str) -> Reply {
-  days = dates.map(date => {
-    json.object().put("date", date).put("sunrise", sunrise).put("sunset", sunset).finish()
-  })
+// A `polar` of none is left out of the request.
+pub data SunEntry { date: Text, sunrise: Text, sunset: Text, polar: Bool? = none }
+pub SunEntry is json.Json
 
-  admin().post("/locations/{location}/sun-times", "\{\"days\":[{days.join(",")}]}")
+pub fn supply_days(location: Int, days: List<SunEntry>) -> Reply {
+  admin().post("/locations/{location}/sun-times", json.object().put("days", days).finish())
+}
+
+// Supplies the same times for each of `dates`.
+pub fn supply_sun(
+  location: Int,
+  dates: [Str],
+  sunrise: Str,
+  sunset: Str,
+  polar: Bool? = none,
+) -> Reply {
+  supply_days(location, dates.map(date => SunEntry { date, sunrise, sunset, polar }))
 }
 
 // Adds a location on UTC, where the sun is up from 07:00 to 18:00 on the first three days of
