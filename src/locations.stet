@@ -71,6 +71,13 @@ data SunTimeRow is Row { location_id: Int, day: SunTime }
 // Adds these dates, or replaces their times, and leaves the other dates alone. Credit is worked out
 // whenever it's read, so a replaced time also corrects the lessons that are already recorded.
 fn supply_sun_times(admin: Admin, edit tx: Tx, id: Int, supplied: SuppliedSunTimes) {
+  // Each date is saved with the times that were given, and only if it's ordinary or marked polar.
+  claim before db.Tx.insert_all<access.SunTimes, sql.Everyone, SunTimeRow>(_, _, saved) {
+    saved.size == supplied.days.size and every at, day in supplied.days {
+      is_row_of(saved[at], id, day) and (day.polar or has_ordinary_times(day))
+    }
+  }
+
   _ = error.found(tx.find<Location>(access.locations(), id))
   check_days(supplied.days)
   _ = tx.insert_all(
@@ -82,6 +89,26 @@ fn supply_sun_times(admin: Admin, edit tx: Tx, id: Int, supplied: SuppliedSunTim
 
 // Fails for the first entry that can't be saved.
 fn check_days(days: [SuppliedDay]) {
+  // An ordinary date is never refused for its times, and any other has to be marked.
+  claim succeeds == every at, day in days {
+    not days[..at].any(earlier => earlier.date == day.date)
+      and (has_ordinary_times(day) or (day.polar and not day.sun().looks_swapped()))
+  }
+
+  // Unless it's marked, no sunset gets in as the 12-hour clock would show it, whatever was meant.
+  claim every day in days {
+    every meant in 0..=(24 * 60) {
+      if not day.polar and day.sunset.minute == on_12_hour_clock(meant) { fails }
+    }
+  }
+
+  // Nor does a date on which the hour after noon would earn night credit.
+  claim every day in days {
+    every minute in (12 * 60)..(13 * 60) {
+      if not day.polar and day.sun().is_down_at(minute) { fails }
+    }
+  }
+
   var dates = Set<Date>()
   for index, day in days {
     if dates.has(day.date) {
@@ -94,4 +121,18 @@ fn check_days(days: [SuppliedDay]) {
 
     dates.add(day.date)
   }
+}
+
+// ## What the claims mean
+
+spec fn has_ordinary_times(day: SuppliedDay) -> Bool {
+  day.sunrise.minute < 12 * 60 and day.sunset.minute >= 13 * 60
+}
+
+// That clock runs from 01:00 to 12:59.
+spec fn on_12_hour_clock(minute: Int) -> Int { (minute - 60).floor_mod(12 * 60) + 60 }
+
+spec fn is_row_of(row: SunTimeRow, location_id: Int, day: SuppliedDay) -> Bool {
+  (row.location_id, row.day.date, row.day.sunrise, row.day.sunset)
+    == (location_id, day.date, day.sunrise, day.sunset)
 }

@@ -19,6 +19,9 @@ import ./locations
 import ./night_report
 import ./requirements
 
+// No other route can save sun times, so none gets around that one's checks.
+claim never uses access.sun_times_for_admin except [locations.supply_sun_times]
+
 fn add_routes(edit router: http.Router<Text>) {
   accounts.add_routes(edit router)
   locations.add_routes(edit router)
