@@ -6,7 +6,6 @@
 - **What if a lesson is on a date that has no sunrise and sunset yet?** Here it's refused until the administrator supplies them, so that night is never guessed.
 - **Should an administrator be able to sign as someone else?** Here one can, by issuing that person's token, and the lesson shows no sign of it. One can also issue a token for account 1, which outlasts their own and a new `ADMIN_TOKEN` until it's revoked. The alternative is that people claim their own tokens, as by e-mail.
 - **May any instructor record any number of lessons, for any learner?** Here they may. So by trying times, one can find out to the minute when a learner was in other lessons, and hundreds of thousands of entries slow that learner's hours and the report by seconds. The alternative is to assign learners to instructors, or to set a quota.
-- **Should unlikely sun times be refused?** Here only swapped ones are. A sunset of 04:36 that was meant as 16:36 is read as an Arctic night, so that evening earns day credit until it's corrected. Catching that reliably needs each location's latitude.
 - **Does the school need two sunsets, or two sunrises, on one date?** Near the poles that happens about once a year. Here a date has one of each, so the minutes between midnight and the one that's left out are counted wrongly.
 - **May the night report return a short page?** Here it reads on until a page is full, so it would run out of time behind some 50,000 learners who are done. The alternative is to stop early with a `next`, but an empty page could then be taken for "nobody".
 
@@ -19,6 +18,7 @@
 6. The administrator's report has every learner who lacks night hours, and nobody else.
 7. Learners and instructors see only their own lessons, and only a learner and the administrators see that learner's hours.
 8. What a request reads into memory doesn't grow with the number of pending and void lessons.
+9. A date that isn't ordinary, as README.md defines that, is never saved unless it was marked polar, and an ordinary one is never refused for its times.
 
 ## Other rules
 - An account has one role for good, and a location one time zone. Neither can be renamed or deleted.
@@ -29,8 +29,9 @@
 - An instructor whose entry overlaps another instructor's lesson is told only that the learner was busy. Lesson ids count up across the school, so they show how many lessons others have recorded.
 - Signing a lesson twice changes nothing. A void lesson can't be signed or restored.
 - The minute that begins at sunset is night, and the one that begins at sunrise is day.
-- Give each sunrise and sunset on the date that it falls in, even if the sun sets after midnight or rises before it. A sunset before the sunrise is refused as a slip, unless the sun rises before noon or sets at 18:00 or later.
-- For a date on which the sun doesn't set, give the sunset as 24:00, and if it doesn't rise either, the sunrise as 00:00. For one on which it stays down, give two equal times.
+- Give each sunrise and sunset on the date that it falls in, even if the sun sets after midnight or rises before it. A sunset before the sunrise is refused as swapped, marked polar or not, unless the sun rises before noon or sets at 18:00 or later.
+- For a date on which the sun doesn't set, give the sunset as 24:00, and if it doesn't rise either, the sunrise as 00:00. For one on which it stays down, give two equal times and mark it polar.
+- A request for sun times is read whole before its entries are judged, so a malformed field, such as a time of 25:00, is reported ahead of an earlier unlikely date. An entry that repeats a date gets `repeated_date`, whatever its times.
 - Replacing a date's sun times changes the day and night minutes of lessons that are already signed.
 - When the clocks change, a lesson earns the minutes that really passed.
 - The cap is for each learner and date, across all instructors and locations. Minutes over it are lost, and don't carry over.

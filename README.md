@@ -7,6 +7,15 @@ An HTTP service on Postgres where learner drivers and instructors cosign lessons
 - **When a date runs over the cap,** its night minutes count first, and day minutes fill what's left.
 - **To correct a lesson,** void it and record it again, and have both people sign the new one. Either of them can void it until both have signed, and after that only an administrator can. The void lesson stays on record, with who voided it and why.
 
+## Sun times
+Times are local, and on the 24-hour clock. A date is *ordinary* if its sunrise is before 12:00 and its sunset is 13:00 or later. Any other gets 400 with the code `sun_times_unlikely`, unless its own entry marks it as a true polar date:
+
+    {"days":[{"date":"2026-05-26","sunrise":"23:40","sunset":"21:40","polar":true}]}
+
+The mark only lets the times in. It changes no credit, isn't listed, and may be on an ordinary date too. Times that look the wrong way round get `sun_times_swapped`, marked or not. The first bad entry decides the error, and nothing of a refused request is saved.
+
+**A wrong time that looks ordinary, or is marked polar, is believed.** Times that are already saved aren't checked again, and count until they're replaced.
+
 ## Running it
 It needs Postgres 14 or later. `stet build` writes the program to tmp/main.
 
@@ -40,7 +49,7 @@ In another shell with the same `ADMIN_TOKEN`, this takes an empty school to its 
 | `POST`, `DELETE /accounts/:id/token` | Administrator | Issues a token in place of the last one, or revokes it |
 | `GET`, `PUT /requirements` | Anyone signed in reads, an administrator writes | The required hours and the daily cap |
 | `GET`, `POST /locations` | The same | The locations |
-| `GET /locations/:id/sun-times?from=&to=`, `POST` | The same | Sunrise and sunset by date. A `POST` adds or replaces the dates that it has, up to about three years' worth |
+| `GET /locations/:id/sun-times?from=&to=`, `POST` | The same | Sunrise and sunset by date. A `POST` adds or replaces the dates that it has, up to about three years' worth, or two and a half if each has `polar` |
 | `POST /lessons` | Instructor | Records a lesson. An overlap gets 409, with the code `instructor_busy` or `learner_busy` |
 | `GET /lessons?status=&learner_id=&instructor_id=`, `GET /lessons/:id` | Its two people, or an administrator | Shows lessons, latest first. A status is `pending`, `cosigned` or `void` |
 | `POST /lessons/:id/sign` | Its two people | Signs it |
@@ -57,6 +66,8 @@ A list comes as `{"items":[…],"next":"…"}`. Pass `next` as `?after=` for the
 - Each date earns all of its cosigned minutes up to the cap, and no more, with night minutes first.
 - A minute counts as night exactly if it's between sunset and sunrise, and nobody is credited with more day or night than they drove.
 - The check for swapped sun times passes a day of any length whose middle is between 09:00 and 16:00. It always refuses a sunset before noon with a sunrise after it.
+- A date is saved only if it's ordinary or marked polar, and with the times that were given. Only one route can save sun times.
+- The check on supplied dates passes exactly if none is repeated, and each is ordinary, or is marked and doesn't look swapped. So without the mark, no sunset gets in as the 12-hour clock shows it, and no date on which the hour after noon is night.
 - The totals in a learner's hours are the sums of those dates, and they're complete exactly when they meet both requirements.
 - Of the learners that the night report reads, a page has the first who lack night hours, and nobody else. If there are more, the next page starts just after its last. Each read starts where the one before ended, and the report doesn't end until a read finds nobody.
 - The check on a new lesson's times passes exactly those that are over, start and end on whole minutes, last from a minute to 24 hours, and aren't before 1970. If it refuses, its reason is true.
@@ -75,6 +86,7 @@ The proofs don't see what a SQL statement does or how a reply is written as JSON
 **Only tested:**
 - Finding the right learners, lessons, signatures, sun times, requirements and zone to give the proved code, and saving the stretches that it returns.
 - The list of dates in a learner's hours, and the minutes and instructors beside each learner in the report, as the routes send them.
+- Which error refused sun times get, and that none of them is saved.
 - Who may see or do what. The tests try every route as an outsider, and check that its reply is the same with and without someone else's lesson. Recording a lesson is the exception, as NOTES.md says.
 - That no route reads more into memory as pending and void lessons pile up, and that several long reports can run at once.
 

@@ -111,12 +111,23 @@ fn check_days(days: [SuppliedDay]) {
 
   var dates = Set<Date>()
   for index, day in days {
+    invariant every date: Date {
+      dates.has(date) == days[..index].any(earlier => earlier.date == date)
+    }
+
     if dates.has(day.date) {
       fail error.bad_request("days[{index}] repeats a date.", code: "repeated_date")
     }
 
     if day.sun().looks_swapped() {
       fail error.bad_request("days[{index}] has its sunset first.", code: "sun_times_swapped")
+    }
+
+    if not day.sun().is_ordinary() and not day.polar {
+      fail error.bad_request(
+        "days[{index}] has an unlikely sunrise or sunset. Times are on the 24-hour clock. If it's a true polar date, add \"polar\":true to that entry.",
+        code: "sun_times_unlikely",
+      )
     }
 
     dates.add(day.date)

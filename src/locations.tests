@@ -1,6 +1,6 @@
 import keys
 import server/scenarios
-import ./school { add_instructor, admin, supply_sun, with_server }
+import ./school { SunEntry, add_instructor, admin, supply_days, supply_sun, with_server }
 
 with scenarios
 with Keys, keys.KeyChecks = school.fake_keys()
@@ -48,5 +48,56 @@ test "sun times that can't be right are refused, and none of the request is save
     path = "/locations/{leeds}/sun-times"
     expect add_instructor("Ivy").client.post(path, `{"days":[]}`).status() == 403
     expect admin().get(path).int_at("items.size") == 0
+  })
+}
+
+test "a date needs the polar mark unless the sun rises before 12:00 and sets at 13:00 or later" {
+  with_server(() => {
+    denver = school.add_location("Denver", "America/Denver")
+    dates: List<Str> = ["2026-12-01"]
+    unmarked: Bool? = each(none, false)
+    expect supply_sun(denver, dates, "11:59", "13:00", unmarked).status() == 204
+    expect supply_sun(denver, dates, "00:00", "24:00", unmarked).status() == 204
+
+    for (sunrise, sunset) in [
+      ("11:59", "12:59"),
+      ("12:00", "13:00"),
+      ("12:00", "12:00"),
+      ("02:55", "00:03"),
+    ] {
+      refusal = supply_sun(denver, dates, sunrise, sunset, unmarked)
+      expect refusal.status() == 400 and refusal.text_at("code") == "sun_times_unlikely"
+      expect supply_sun(denver, dates, sunrise, sunset, polar: true).status() == 204
+    }
+  })
+}
+
+test "swapped times are refused as swapped, marked or not" {
+  with_server(() => {
+    denver = school.add_location("Denver", "America/Denver")
+    refusal = supply_sun(denver, ["2026-12-01"], "16:36", "07:02", polar: each(none, false, true))
+    expect refusal.status() == 400 and refusal.text_at("code") == "sun_times_swapped"
+  })
+}
+
+test "a mark covers only its own entry, and the first bad entry decides the error" {
+  with_server(() => {
+    denver = school.add_location("Denver", "America/Denver")
+    ordinary = SunEntry { date: "2026-12-01", sunrise: "07:02", sunset: "16:36" }
+    marked = SunEntry { date: "2026-12-02", sunrise: "12:00", sunset: "12:00", polar: true }
+    slip = SunEntry { date: "2026-12-03", sunrise: "07:04", sunset: "04:36" }
+    swapped = SunEntry { date: "2026-12-04", sunrise: "16:36", sunset: "07:05" }
+
+    refusal = supply_days(denver, [ordinary, marked, slip])
+    expect refusal.status() == 400 and refusal.text_at("code") == "sun_times_unlikely"
+    for words in ["days[2]", "24-hour clock", `"polar":true`] {
+      expect refusal.text_at("error").contains(words)
+    }
+
+    expect supply_days(denver, [slip, swapped]).text_at("code") == "sun_times_unlikely"
+    expect supply_days(denver, [swapped, slip]).text_at("code") == "sun_times_swapped"
+    expect supply_days(denver, [marked, slip, marked]).text_at("code") == "sun_times_unlikely"
+    expect supply_days(denver, [marked, marked, slip]).text_at("code") == "repeated_date"
+    expect admin().get("/locations/{denver}/sun-times").int_at("items.size") == 0
   })
 }

@@ -10,6 +10,10 @@ import ./clock_time { ClockTime, MinuteOfDay, minutes_per_day }
 // - If it stays down all day, the two are equal.
 pub data Sun is Json, Row { sunrise: ClockTime, sunset: ClockTime }
 
+// Other times can be right near the poles, but anywhere else they're a slip, such as a sunset on
+// the 12-hour clock. The times alone can't tell which.
+pub fn Sun.is_ordinary(self) -> Bool { @sunrise.minute < 12 * 60 and @sunset.minute >= 13 * 60 }
+
 // A night that lies within one date is over before noon, or begins in the evening. Otherwise the
 // two times were probably entered the wrong way round, which would turn the whole day into night.
 pub fn Sun.looks_swapped(self) -> Bool {
