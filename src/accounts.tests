@@ -1,6 +1,6 @@
 import keys
 import server/scenarios { TestClient, anonymous }
-import ./school { add_instructor, add_learner, admin, with_server, with_token }
+import ./school { add_admin, add_instructor, add_learner, admin, with_server, with_token }
 
 with scenarios
 with Keys, keys.KeyChecks = school.fake_keys()
@@ -32,13 +32,35 @@ test "only an administrator adds accounts and hands out tokens" {
 
 test "a token stops working once it's replaced or revoked" {
   with_server(() => {
-    ann = add_learner("Ann")
+    ann = if each(true, false) { add_learner("Ann") } else { add_admin("Ann") }
     renewed = with_token("Ann", admin().post("/accounts/{ann.id}/token", "").text_at("token"))
     expect ann.client.get("/me").status() == 401
     expect renewed.get("/me").status() == 200
 
     expect admin().delete("/accounts/{ann.id}/token").status() == 204
     expect renewed.get("/me").status() == 401
+  })
+}
+
+test "nobody issues or revokes a token for account 1" {
+  with_server(() => {
+    (meg, ivy) = (add_admin("Meg"), add_instructor("Ivy"))
+    path: Str = "/accounts/1/token"
+    for (client, status) in [
+      (meg.client, 409),
+      (admin(), 409),
+      (ivy.client, 403),
+      (anonymous(), 401),
+    ] {
+      for reply in [client.post(path, ""), client.delete(path)] {
+        expect reply.status() == status
+        if status != 409 { continue }
+        expect reply.text_at("code") == "token_is_setting"
+        expect reply.text_at("error").contains("change ADMIN_TOKEN")
+      }
+    }
+
+    expect admin().get("/me").int_at("id") == 1
   })
 }
 

@@ -130,6 +130,37 @@ test "the rules on stretches are added to a database that already has lessons" {
   })
 }
 
+// Account 1 has a token of its own, and the sunset is one that would need the polar mark.
+const old_token_and_sunset: Sql = """
+  update account set token_hash = sha256('kept');
+  insert into account (name, role, token_hash)
+    values ('Ivy', 'instructor', null), ('Ann', 'learner', sha256('ann')), ('Meg', 'admin', sha256('meg'));
+  insert into requirements values (true, 50, 10, 120);
+  insert into location (name, time_zone) values ('Denver', 'America/Denver');
+  insert into sun_time values (1, '2026-12-01', '07:02', '04:36');
+  with added as (
+    insert into lesson (instructor_id, learner_id, location_id, starts_at, ends_at)
+    values (2, 3, 1, '2026-12-01 16:00-07', '2026-12-01 17:30-07') returning id)
+  insert into stretch (lesson_id, location_id, date, start_time, end_time)
+    select id, 1, '2026-12-01', '16:00', '17:30' from added;
+  insert into signature values (1, 2), (1, 3)
+  """
+
+test "an upgrade ends account 1's stored token, and keeps other tokens, sun times and hours" {
+  test_db.run(main.main, Migrations.steps[..22], inserts: [old_token_and_sunset], () => {
+    ann = school.with_token("Ann", "ann")
+    expect admin().get("/me").int_at("id") == 1
+    expect school.with_token("Meg", "meg").get("/me").int_at("id") == 4
+    expect ann.get("/locations/1/sun-times").json_at("items.0")
+      == `{"date":"2026-12-01","sunrise":"07:02","sunset":"04:36"}`
+    expect ann.get("/learners/3/hours").json_at("dates.0.credited") == `{"day":90,"night":0}`
+
+    expect school.supply_sun(1, ["2026-12-01"], "07:02", "16:36").status() == 204
+    expect ann.get("/learners/3/hours").json_at("dates.0.credited") == `{"day":36,"night":54}`
+    expect school.with_token("Eve", "kept").get("/me").status() == 401
+  })
+}
+
 test "the database refuses a signature on a void lesson" {
   with_server(() => {
     (ivy, ann) = (add_instructor("Ivy"), add_learner("Ann"))

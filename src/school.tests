@@ -33,6 +33,7 @@ fn add_person(name: Str, role: Str) -> Person {
 
 pub fn add_learner(name: Str) -> Person { add_person(name, "learner") }
 pub fn add_instructor(name: Str) -> Person { add_person(name, "instructor") }
+pub fn add_admin(name: Str) -> Person { add_person(name, "admin") }
 
 pub fn add_location(name: Str, time_zone: Str) -> Int {
   body = json.object().put("name", name).put("time_zone", time_zone).finish()
