@@ -13,6 +13,17 @@ test "the first administrator signs in by the token in the settings" {
   })
 }
 
+test "a new ADMIN_TOKEN ends the last one" {
+  with_server(() => {
+    expect admin().get("/me").status() == 200
+    renewed: Str = "the next token for account 1"
+    Keys.put("ADMIN_TOKEN", renewed.bytes)
+    scenarios.start([])
+    expect admin().get("/me").status() == 401
+    expect with_token("admin", renewed).get("/me").int_at("id") == 1
+  })
+}
+
 test "only an administrator adds accounts and hands out tokens" {
   with_server(() => {
     ann = add_learner("Ann")

@@ -184,5 +184,15 @@ pub Migrations is db.Schema {
     // Stretches were worked out in the location's zone, and a role says who may void a lesson.
     db_rules.on_update("zone_is_final", "location", "new.time_zone = old.time_zone"),
     db_rules.on_update("role_is_final", "account", "new.role = old.role"),
+
+    // Only ADMIN_TOKEN signs in as account 1. A stored token would outlast a change of that
+    // setting.
+    db.step(
+      "first_admin_has_no_token",
+      """
+        alter table account add constraint first_admin_has_no_token
+          check (id <> 1 or token_hash is null) not valid
+        """,
+    ),
   ]
 }

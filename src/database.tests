@@ -130,6 +130,14 @@ test "the rules on stretches are added to a database that already has lessons" {
   })
 }
 
+test "the database stores a token for any account but the first" {
+  with_server(() => {
+    set_token: Sql = "update account set token_hash = sha256('kept') where id ="
+    expect refusal_of("{set_token} 1").contains("first_admin_has_no_token")
+    expect refusal_of("{set_token} {school.add_admin("Meg").id}") == "accepted"
+  })
+}
+
 // Account 1 has a token of its own, and the sunset is one that would need the polar mark.
 const old_token_and_sunset: Sql = """
   update account set token_hash = sha256('kept');
