@@ -4,7 +4,7 @@
 - **Should a new daily cap reach back to earlier dates?** Here it does, so that no date ever shows more than the cap. Lowering the cap can therefore lower a learner's hours, and raising it again restores them.
 - **Are night hours a part of the required hours, or on top of them?** Here they're a part, as in "50 hours, 10 of them at night".
 - **What if a lesson is on a date that has no sunrise and sunset yet?** Here it's refused until the administrator supplies them, so that night is never guessed.
-- **Should an administrator be able to sign as someone else?** Here one can, by issuing that person's token, and the lesson shows no sign of it. One can also issue a token for account 1, which outlasts their own and a new `ADMIN_TOKEN` until it's revoked. The alternative is that people claim their own tokens, as by e-mail.
+- **Should an administrator be able to sign as someone else?** Here one can, by issuing that person's token, and the lesson shows no sign of it. The alternative is that people claim their own tokens, as by e-mail.
 - **May any instructor record any number of lessons, for any learner?** Here they may. So by trying times, one can find out to the minute when a learner was in other lessons, and hundreds of thousands of entries slow that learner's hours and the report by seconds. The alternative is to assign learners to instructors, or to set a quota.
 - **Does the school need two sunsets, or two sunrises, on one date?** Near the poles that happens about once a year. Here a date has one of each, so the minutes between midnight and the one that's left out are counted wrongly.
 - **May the night report return a short page?** Here it reads on until a page is full, so it would run out of time behind some 50,000 learners who are done. The alternative is to stop early with a `next`, but an empty page could then be taken for "nobody".
@@ -19,10 +19,10 @@
 7. Learners and instructors see only their own lessons, and only a learner and the administrators see that learner's hours.
 8. What a request reads into memory doesn't grow with the number of pending and void lessons.
 9. A date that isn't ordinary, as README.md defines that, is never saved unless it was marked polar, and an ordinary one is never refused for its times.
+10. Only the current `ADMIN_TOKEN` signs in as account 1.
 
 ## Other rules
 - An account has one role for good, and a location one time zone. Neither can be renamed or deleted.
-- `ADMIN_TOKEN` signs in as account 1, and only changing that setting ends it.
 - Revoking a token leaves its owner's signatures, so the other person can still cosign a pending lesson.
 - A lesson is recorded once it's over. It starts and ends on whole minutes, lasts at most 24 hours, and isn't before 1970.
 - A pending lesson blocks its two people's time, and a void one doesn't. One lesson may start as another ends, even at another location.

@@ -40,13 +40,16 @@ In another shell with the same `ADMIN_TOKEN`, this takes an empty school to its 
     api $ANN GET /learners/3/hours    # 36 day minutes and 54 night minutes
     api $ADMIN_TOKEN GET /reports/night-shortfall
 
+## Tokens
+Only the current `ADMIN_TOKEN` signs in as account 1. To replace it, change that setting and restart every copy.
+
 ## Routes
 | Route | Who | What it does |
 |-|-|-|
 | `GET /me` | Anyone signed in | Shows the caller's account |
 | `GET /accounts?role=` | Anyone signed in | Lists accounts. Learners see the instructors, and instructors the learners |
 | `POST /accounts` | Administrator | Adds a `learner`, an `instructor` or an `admin` |
-| `POST`, `DELETE /accounts/:id/token` | Administrator | Issues a token in place of the last one, or revokes it |
+| `POST`, `DELETE /accounts/:id/token` | Administrator | Issues a token in place of the last one, or revokes it. For account 1, both get 409 with the code `token_is_setting` |
 | `GET`, `PUT /requirements` | Anyone signed in reads, an administrator writes | The required hours and the daily cap |
 | `GET`, `POST /locations` | The same | The locations |
 | `GET /locations/:id/sun-times?from=&to=`, `POST` | The same | Sunrise and sunset by date. A `POST` adds or replaces the dates that it has, up to about three years' worth, or two and a half if each has `polar` |
@@ -77,6 +80,7 @@ The proofs don't see what a SQL statement does or how a reply is written as JSON
 
 **Enforced by the database** on every write, and tested:
 - Nobody is in two lessons at once.
+- Account 1 has no stored token.
 - Only a lesson's two people have signatures on it, none is changed or removed, and none is added to a void lesson.
 - Only an administrator voids a cosigned lesson, and nobody restores one.
 - A lesson's people, place and times never change, and nor does an account's role or a location's zone.
@@ -87,6 +91,7 @@ The proofs don't see what a SQL statement does or how a reply is written as JSON
 - Finding the right learners, lessons, signatures, sun times, requirements and zone to give the proved code, and saving the stretches that it returns.
 - The list of dates in a learner's hours, and the minutes and instructors beside each learner in the report, as the routes send them.
 - Which error refused sun times get, and that none of them is saved.
+- That only `ADMIN_TOKEN` and the stored tokens sign in.
 - Who may see or do what. The tests try every route as an outsider, and check that its reply is the same with and without someone else's lesson. Recording a lesson is the exception, as NOTES.md says.
 - That no route reads more into memory as pending and void lessons pile up, and that several long reports can run at once.
 

@@ -1,4 +1,5 @@
 // The routes for learners, instructors and administrators, and for their tokens.
+import error
 import json { Json }
 import sql { Row }
 import server/auth
@@ -48,6 +49,7 @@ fn add_account(admin: Admin, edit tx: Tx, new: NewAccount) -> Created<Account> {
 
 // The account's last token stops working.
 fn replace_token(admin: Admin, edit tx: Tx, id: Int) -> http.Response {
+  refuse_first_admin(id)
   token = auth.new_token()
   tx.must_change(
     "update {access.accounts_for_admin(admin)} set token_hash = {token.hash} where id = {id}"
@@ -57,5 +59,15 @@ fn replace_token(admin: Admin, edit tx: Tx, id: Int) -> http.Response {
 
 // This is how someone leaves the school. Their account stays, since their lessons are evidence.
 fn revoke_token(admin: Admin, edit tx: Tx, id: Int) {
+  refuse_first_admin(id)
   tx.must_change("update {access.accounts_for_admin(admin)} set token_hash = null where id = {id}")
+}
+
+fn refuse_first_admin(id: Int) {
+  if id == access.first_admin_id {
+    fail error.conflict(
+      "This account's token is a setting. To replace it, change ADMIN_TOKEN.",
+      code: "token_is_setting",
+    )
+  }
 }

@@ -194,5 +194,10 @@ pub Migrations is db.Schema {
           check (id <> 1 or token_hash is null) not valid
         """,
     ),
+    db.step("clear_first_admin_token", "update account set token_hash = null where id = 1"),
+    db.step(
+      "validate_first_admin_has_no_token",
+      "alter table account validate constraint first_admin_has_no_token",
+    ),
   ]
 }
