@@ -76,6 +76,17 @@ test "the report's pages skip those who are done, and end with the last who isn'
   })
 }
 
+test "an empty `after` gives the report's first page, and one that isn't a number gets 400" {
+  with_server(() => {
+    _ = (set_requirements(10, 1, 60), add_learner("Ann"), add_learner("Bo"))
+    expect admin().get("{path}?after=").status() == 200
+    expect admin().get("{path}?after=").body == admin().get(path).body
+    expect admin().get("{path}?after=&limit=1").body == admin().get("{path}?limit=1").body
+    expect names_in(admin().get("{path}?after=&limit=1")) == ["Ann"]
+    expect admin().get("{path}?after=x").status() == 400
+  })
+}
+
 // The learners have the ids 1001 to 1450. All have an hour of night, but for the first, the last,
 // and those on either side of the end of a batch.
 const large_school: Sql = """
