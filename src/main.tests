@@ -2,7 +2,7 @@
 import tasks
 import server/access_test { Customer }
 import server/request_search
-import server/scenarios { kill, start }
+import server/scenarios { fill_in_path, kill, served_routes, start }
 import server/test_db
 import ./school {
   Person, add_instructor, add_learner, add_town, admin, cosign, record, sign, void, with_server,
@@ -85,4 +85,21 @@ test "each route keeps one pair's lessons and hours from another" {
 test "no request breaks a rule or gets a 500" (seed: request_search.Seed) {
   set_time_limit(5m)
   request_search.run(with_server, seed, set_up_pair)
+}
+
+// This finds each list by itself, including any that's added later.
+test "every list gives its first page for an empty `after`" {
+  with_server(() => {
+    _ = set_up_pair("Ann")
+    var lists = List<Text>()
+    for (method, pattern) in served_routes() {
+      if method != "GET" { continue }
+      lists.append(
+        fill_in_path(pattern, ["1"]).filter(path => admin().get(path).contains(`"items"`))
+      )
+    }
+
+    expect lists.size >= 5
+    expect lists.filter(path => admin().get("{path}?after=").body != admin().get(path).body) == []
+  })
 }
