@@ -20,7 +20,7 @@ pub fn add_routes(edit router: http.Router<Text>) {
 
 // `after` is a learner's id.
 type PageSize = Int where 1 <= it <= 100
-data Paging is http.Query { after: Int = 0, limit: PageSize = 100 }
+data Paging is http.Query { after: Int? = none, limit: PageSize = 100 }
 
 data Logbook { learner: Learner, entries: List<Entry> }
 data Shortfall { learner: Learner, totals: Totals }
@@ -48,13 +48,13 @@ fn show_report(admin: Admin, edit tx: Tx, paging: Paging) -> Page<Line> {
   claim if succeeds and result.next is none { has_read_all() }
 
   // Each batch follows on from the one before, so nobody is passed over.
-  claim before read_batch(_, _, start) { start == last_id_read(paging.after) }
+  claim before read_batch(_, _, start) { start == last_id_read(paging.after else 0) }
 
   user = access.as_user(admin)
   required = requirements.current(edit tx)
 
   // One more than a page tells whether there's another page.
-  found = find_shortfalls(edit tx, user, required, paging.after, paging.limit + 1)
+  found = find_shortfalls(edit tx, user, required, paging.after else 0, paging.limit + 1)
   shown = found.first_items(paging.limit)
   teachers = teachers_of(edit tx, user, shown.map(each => each.learner.id))
   Page {
