@@ -16,6 +16,10 @@ def add_location_with_three_years():
     days = [{"date": day(n), "sunrise": "07:00", "sunset": "18:00"} for n in range(1200)]
     path = f"/locations/{location}/sun-times"
     assert call(ADMIN, "POST", path, {"days": days})[0] == 413
+    status, refusal = call(ADMIN, "POST", path, {"days": days[:1095] + [{**days[1095], "sunset": "06:00"}]})
+    assert (status, refusal["code"]) == (400, "sun_times_unlikely") and "days[1095]" in refusal["error"], refusal
+    assert succeed(ADMIN, "GET", path)["items"] == []
+    succeed(ADMIN, "POST", path, {"days": [{**entry, "sunset": "07:00", "polar": True} for entry in days[:920]]})
     succeed(ADMIN, "POST", path, {"days": days[:1096]})
     assert succeed(ADMIN, "GET", path)["items"] == days[:366]
     return location
