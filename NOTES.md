@@ -1,13 +1,7 @@
 # Notes
 
 ## Open questions
-- **Should a new daily cap reach back to earlier dates?** Here it does, so that no date ever shows more than the cap. Lowering the cap can therefore lower a learner's hours, and raising it again restores them.
-- **Are night hours a part of the required hours, or on top of them?** Here they're a part, as in "50 hours, 10 of them at night".
-- **What if a lesson is on a date that has no sunrise and sunset yet?** Here it's refused until the administrator supplies them, so that night is never guessed.
-- **Should an administrator be able to sign as someone else?** Here one can, by issuing that person's token, and the lesson shows no sign of it. The alternative is that people claim their own tokens, as by e-mail.
-- **May any instructor record any number of lessons, for any learner?** Here they may. So by trying times, one can find out to the minute when a learner was in other lessons, and hundreds of thousands of entries slow that learner's hours and the report by seconds. The alternative is to assign learners to instructors, or to set a quota.
-- **Does the school need two sunsets, or two sunrises, on one date?** Near the poles that happens about once a year. Here a date has one of each, so the minutes between midnight and the one that's left out are counted wrongly.
-- **May the night report return a short page?** Here it reads on until a page is full, so it would run out of time behind some 50,000 learners who are done. The alternative is to stop early with a `next`, but an empty page could then be taken for "nobody".
+None.
 
 ## Rules that must always hold
 1. Nobody is in two lessons at once, even if both are entered at the same moment.
@@ -24,8 +18,10 @@
 ## Other rules
 - An account has one role for good, and a location one time zone. Neither can be renamed or deleted.
 - Revoking a token leaves its owner's signatures, so the other person can still cosign a pending lesson.
+- A lesson is refused until each of its dates has sun times, so that night is never guessed.
 - A lesson is recorded once it's over. It starts and ends on whole minutes, lasts at most 24 hours, and isn't before 1970.
 - A pending lesson blocks its two people's time, and a void one doesn't. One lesson may start as another ends, even at another location.
+- Any instructor may record any number of lessons for any learner. So by trying times, one can find out to the minute when a learner was in other lessons, and hundreds of thousands of entries slow that learner's hours and the report by seconds.
 - An instructor whose entry overlaps another instructor's lesson is told only that the learner was busy. Lesson ids count up across the school, so they show how many lessons others have recorded.
 - Signing a lesson twice changes nothing. A void lesson can't be signed or restored.
 - The minute that begins at sunset is night, and the one that begins at sunrise is day.
@@ -35,6 +31,8 @@
 - Replacing a date's sun times changes the day and night minutes of lessons that are already signed.
 - When the clocks change, a lesson earns the minutes that really passed.
 - The cap is for each learner and date, across all instructors and locations. Minutes over it are lost, and don't carry over.
+- A new cap reaches back to earlier dates. So lowering it can lower a learner's hours, and raising it again restores them.
+- Night hours are a part of the required hours, as in "50 hours, 10 of them at night".
 - Until the requirements are set, lessons can be recorded and signed, but hours and the report get 409. Required hours are whole numbers.
 - The night report includes learners who have no lessons, and those whose token was revoked. It lists every instructor who has a pending or a cosigned lesson with the learner, the most recent first.
 - A name has at most 200 characters, a reason at most 1,000, and a request's body at most 64 KiB.

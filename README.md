@@ -1,6 +1,6 @@
 # Learner Hours Logbook
 
-An HTTP service on Postgres where learner drivers and instructors cosign lessons, and track day and night hours toward a license. [NOTES.md](NOTES.md) has the open questions and the finer rules.
+An HTTP service on Postgres where learner drivers and instructors cosign lessons, and track day and night hours toward a license. [NOTES.md](NOTES.md) has the finer rules.
 
 - **A lesson earns credit once both people have signed it.** Recording a lesson doesn't sign it.
 - **Night** is from sunset to sunrise at the lesson's location, and dates are that location's too.
@@ -15,6 +15,8 @@ Times are local, and on the 24-hour clock. A date is *ordinary* if its sunrise i
 The mark only lets the times in. It changes no credit, isn't listed, and may be on an ordinary date too. Times that look the wrong way round get `sun_times_swapped`, marked or not. The first bad entry decides the error, and nothing of a refused request is saved.
 
 **A wrong time that looks ordinary, or is marked polar, is believed.** Times that are already saved aren't checked again, and count until they're replaced.
+
+A date has one sunrise and one sunset. Near the poles, about one date a year has a second, and the minutes between midnight and the one that's left out are counted wrongly.
 
 ## Running it
 It needs Postgres 14 or later. `stet build` writes the program to tmp/main.
@@ -42,6 +44,8 @@ In another shell with the same `ADMIN_TOKEN`, this takes an empty school to its 
 
 ## Tokens
 Only the current `ADMIN_TOKEN` signs in as account 1. To replace it, change that setting and restart every copy.
+
+**Administrators are trusted with the tokens that they issue.** One could sign as someone else, by issuing that person's token, and the lesson wouldn't show it. So when an administrator leaves, revoke their token and replace the tokens that they issued, including those of other administrators. The database doesn't record who issued a token, so if in doubt, replace them all. Change `ADMIN_TOKEN` too if they knew it.
 
 ## Routes
 | Route | Who | What it does |
@@ -97,4 +101,4 @@ The proofs don't see what a SQL statement does or how a reply is written as JSON
 
 The tests also compare each date's credit with a minute-by-minute model, in zones on both sides of UTC, across changes of the clocks and under a polar sun. They crash the server during a write, and race two real copies.
 
-Credit is worked out on each read, so the report's time grows with the lessons that it has to pass over. A page that passed over 10,000 learners with 100 lessons each took 6 seconds and one that passed over 35,000 took 20. A request may take 30.
+Credit is worked out on each read, so the report's time grows with the lessons that it has to pass over. A page that passed over 10,000 learners with 100 lessons each took 6 seconds and one that passed over 35,000 took 20. The report reads on until its page is full, and a request may take 30 seconds, so it would run out of time behind some 50,000 learners who are done.
