@@ -73,7 +73,7 @@ A list comes as `{"items":[…],"next":"…"}`. Pass `next` as `?after=` for the
 - Each date earns all of its cosigned minutes up to the cap, and no more, with night minutes first.
 - A minute counts as night exactly if it's between sunset and sunrise, and nobody is credited with more day or night than they drove.
 - The check for swapped sun times passes a day of any length whose middle is between 09:00 and 16:00. It always refuses a sunset before noon with a sunrise after it.
-- A date is saved only if it's ordinary or marked polar, and with the times that were given. Only one route can save sun times.
+- Only one route can write sun times. Each date that it passes to its insert is ordinary or marked polar, and has the times that were given.
 - The check on supplied dates passes exactly if none is repeated, and each is ordinary, or is marked and doesn't look swapped. So without the mark, no sunset gets in as the 12-hour clock shows it, and no date on which the hour after noon is night.
 - The totals in a learner's hours are the sums of those dates, and they're complete exactly when they meet both requirements.
 - Of the learners that the night report reads, a page has the first who lack night hours, and nobody else. If there are more, the next page starts just after its last. Each read starts where the one before ended, and the report doesn't end until a read finds nobody.
