@@ -8,12 +8,16 @@ None.
 2. A lesson earns nothing until its own instructor and its own learner have both signed it.
 3. Nobody's signature ends up on a lesson that differs from the one they signed, and only an administrator can take back a lesson that both have signed.
 4. Night credit is given only for minutes between sunset and sunrise where the lesson took place.
-5. Each minute counts once, on its local date, and no date earns a learner more than the daily cap.
-6. The administrator's report has every learner who lacks night hours, and nobody else.
+5. Each minute counts once, on its local date, and no date earns a learner more than their daily cap, which is their valid certificate's, or else the school's.
+6. The administrator's report has every learner who lacks night hours, by their valid certificate's requirements or else the school's, and nobody else.
 7. Learners and instructors see only their own lessons, and only a learner and the administrators see that learner's hours.
 8. What a request reads into memory doesn't grow with the number of pending and void lessons.
 9. A date that isn't ordinary, as README.md defines that, is never saved unless it was marked polar, and an ordinary one is never refused for its times.
 10. Only the current `ADMIN_TOKEN` signs in as account 1.
+11. Every valid certificate is backed: its own lessons, less those now void, meet its own requirements, under its own cap and the current sun times. That holds even when requests arrive together.
+12. No learner has two valid certificates, even when requests arrive together.
+13. Nothing on a certificate changes after it's issued, except that it may be withdrawn, once.
+14. A caller with no token learns nothing about a learner without a certificate's code, and with it only the learner's name, the time of issue, the requirements, the status and the time of withdrawal.
 
 ## Other rules
 - An account has one role for good, and a location one time zone. Neither can be renamed or deleted.
@@ -28,11 +32,14 @@ None.
 - Give each sunrise and sunset on the date that it falls in, even if the sun sets after midnight or rises before it. A sunset before the sunrise is refused as swapped, marked polar or not, unless the sun rises before noon or sets at 18:00 or later.
 - For a date on which the sun doesn't set, give the sunset as 24:00, and if it doesn't rise either, the sunrise as 00:00. For one on which it stays down, give two equal times and mark it polar.
 - A request for sun times is read whole before its entries are judged, so a malformed field, such as a time of 25:00, is reported ahead of an earlier unlikely date. An entry that repeats a date gets `repeated_date`, whatever its times.
-- Replacing a date's sun times changes the day and night minutes of lessons that are already signed.
+- Replacing a date's sun times changes the day and night minutes of lessons that are already signed, though not as a certificate shows them.
 - When the clocks change, a lesson earns the minutes that really passed.
 - The cap is for each learner and date, across all instructors and locations. Minutes over it are lost, and don't carry over.
-- A new cap reaches back to earlier dates. So lowering it can lower a learner's hours, and raising it again restores them.
+- A new cap reaches back to earlier dates. So lowering it can lower the hours of a learner who has no valid certificate, and raising it again restores them.
 - Night hours are a part of the required hours, as in "50 hours, 10 of them at night".
 - Until the requirements are set, lessons can be recorded and signed, but hours and the report get 409. Required hours are whole numbers.
 - The night report includes learners who have no lessons, and those whose token was revoked. It lists every instructor who has a pending or a cosigned lesson with the learner, the most recent first.
+- On a certificate, a date's night credit goes to the night minutes that were driven first, and likewise its day credit. That goes by the time that really passed, even if the lessons were in different zones. A lesson that earned nothing is still listed.
+- A certificate's code never has I, O, 0 or 1, which are easily misread.
+- If the school requires no hours, a learner can be certified with no lessons.
 - A name has at most 200 characters, a reason at most 1,000, and a request's body at most 64 KiB.
