@@ -9,7 +9,7 @@ import ./stretches { Minutes, Stretch }
 import ./sun { Sun }
 
 // A stretch of one of the learner's lessons, with the sun's times where and when it took place.
-pub data Entry is Row { standing: Standing, stretch: Stretch, sun: Sun }
+pub data Entry is Row { lesson_id: Int, standing: Standing, stretch: Stretch, sun: Sun }
 
 pub data DateCredit is Json { date: Date, driven: Minutes, credited: Minutes }
 
@@ -114,6 +114,50 @@ fn driven_by_date(entries: [Entry]) -> Map<Date, Minutes> {
 fn capped(driven: Minutes, cap: DailyCap) -> Minutes {
   night = min(driven.night, cap)
   Minutes { day: min(driven.day, cap - night), night }
+}
+
+pub data LessonCredit is Json { driven: Minutes = Minutes {}, credited: Minutes = Minutes {} }
+
+// Shares each date's credit among its cosigned lessons, and returns them by id. A date's entries
+// have to be in the order that they were driven.
+pub fn by_lesson(entries: [Entry], cap: DailyCap) -> Map<Int, LessonCredit> {
+  shares = by_entry(entries, cap)
+  var lessons = Map<Int, LessonCredit>()
+  for at, entry in entries {
+    if entry.standing.status() != :cosigned { continue }
+
+    minutes = entry.stretch.day_and_night(entry.sun)
+    edit lesson = lessons.get_or_insert(entry.lesson_id, LessonCredit {})
+    lesson.driven = lesson.driven.plus(minutes)
+    lesson.credited = lesson.credited.plus(shares[at])
+  }
+
+  lessons
+}
+
+// Returns each entry's share of its date's credit.
+fn by_entry(entries: [Entry], cap: DailyCap) -> List<Minutes> {
+  driven = driven_by_date(entries)
+  var given_by_date = Map<Date, Minutes>(), shares = List<Minutes>()
+  for entry in entries {
+    if entry.standing.status() != :cosigned {
+      shares.push(Minutes {})
+      continue
+    }
+
+    minutes = entry.stretch.day_and_night(entry.sun)
+    earned = capped(driven[entry.stretch.date], cap)
+    edit given = given_by_date.get_or_insert(entry.stretch.date, Minutes {})
+    share = Minutes {
+      day: min(minutes.day, earned.day - given.day),
+      night: min(minutes.night, earned.night - given.night),
+    }
+
+    given = given.plus(share)
+    shares.push(share)
+  }
+
+  shares
 }
 
 // Whatever the dates and the cap, nobody earns more night than they drove in cosigned lessons. So

@@ -46,19 +46,20 @@ fn show_hours(user: User, edit tx: Tx, id: Int) -> HoursView {
 
 data EntryRow is Row { learner_id: Int, entry: Entry }
 
-// Returns the entries of each learner's cosigned lessons, in order of date. A learner who has none
-// is left out. Other lessons stay in the database, since one instructor can enter any number.
+// Returns the entries of each learner's cosigned lessons, by date and then earliest lesson first. A
+// learner who has none is left out. Other lessons stay in the database, since one instructor can
+// enter any number.
 pub fn entries_by_learner(edit tx: Tx, user: User, learner_ids: [Int]) -> Map<Int, List<Entry>> {
   lessons = lesson_views.visible_lessons(user).where(lesson_views.has_status(:cosigned))
   rows = tx.all<EntryRow>("""
-    select learner_id, instructor_signed_at, learner_signed_at, voided_at,
+    select learner_id, lesson_id, instructor_signed_at, learner_signed_at, voided_at,
       stretch.date, start_time, end_time, sunrise, sunset
     from {lessons} lesson
     join {access.stretches_of(user)} on stretch.lesson_id = lesson.id
     join {access.sun_times()}
       on sun_time.location_id = lesson.location_id and sun_time.date = stretch.date
     where learner_id = any({learner_ids})
-    order by stretch.date
+    order by stretch.date, starts_at
     """)
 
   var entries = Map<Int, List<Entry>>()

@@ -17,6 +17,10 @@ pub fn Stretch.minutes(self) -> Int { @end_time.minute - @start_time.minute }
 
 pub data Minutes is Json { day: Size = 0, night: Size = 0 }
 
+pub fn Minutes.plus(self, other: Minutes) -> Minutes {
+  Minutes { day: @day + other.day, night: @night + other.night }
+}
+
 // `sun` has the times for this stretch's date, at its lesson's location.
 pub fn Stretch.day_and_night(self, sun: Sun) -> Minutes {
   spec driven = range_list(@start_time.minute, @end_time.minute)
