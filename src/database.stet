@@ -199,5 +199,52 @@ pub Migrations is db.Schema {
       "validate_first_admin_has_no_token",
       "alter table account validate constraint first_admin_has_no_token",
     ),
+
+    // `hours` and `lessons` are kept as the JSON that was first sent, so that neither a correction
+    // nor a later build can change them. `lesson_ids` and the requirements are what has to back the
+    // certificate. An older build would let a correction leave it unbacked, so it mustn't start.
+    db.step(
+      "create_certificate",
+      """
+        create table certificate (
+          id bigserial primary key,
+          learner_id bigint not null,
+          issued_at timestamptz not null default now(),
+          issued_by bigint not null,
+          code text not null unique check (code ~ '^[A-Z0-9]+$' and length(code) = 20),
+          total_hours integer not null,
+          night_hours integer not null check (night_hours between 0 and total_hours),
+          daily_cap_minutes integer not null check (daily_cap_minutes between 1 and 1440),
+          lesson_ids bigint[] not null,
+          hours json not null,
+          lessons json not null,
+          withdrawn_at timestamptz,
+          withdrawn_by bigint,
+          withdrawal_reason text,
+          check (num_nulls(withdrawn_at, withdrawn_by, withdrawal_reason) in (0, 3)),
+          status text not null generated always as
+            (case when withdrawn_at is null then 'valid' else 'withdrawn' end) stored,
+          learner_role text not null generated always as ('learner') stored,
+          admin_role text not null generated always as ('admin') stored,
+          foreign key (learner_role, learner_id) references account (role, id),
+          foreign key (admin_role, issued_by) references account (role, id),
+          foreign key (admin_role, withdrawn_by) references account (role, id));
+        create unique index one_valid_certificate on certificate (learner_id) where status = 'valid';
+        create index certificate_by_learner on certificate (learner_id, issued_at, id);
+        create index certificate_by_time on certificate (issued_at, id)
+        """,
+    ).block_rollback(),
+    db_rules.on_update(
+      "certificate_is_final",
+      "certificate",
+      """
+        (new.id, new.learner_id, new.issued_at, new.issued_by, new.code, new.total_hours,
+          new.night_hours, new.daily_cap_minutes, new.lesson_ids, new.hours::text, new.lessons::text)
+        = (old.id, old.learner_id, old.issued_at, old.issued_by, old.code, old.total_hours,
+          old.night_hours, old.daily_cap_minutes, old.lesson_ids, old.hours::text, old.lessons::text)
+        """,
+    ),
+    db_rules.on_update("withdrawal_is_final", "certificate", "old.withdrawn_at is null"),
+    db_rules.on_delete("certificate_is_kept", "certificate", "false"),
   ]
 }

@@ -211,3 +211,62 @@ test "the database refuses an overlap, and a learner who teaches" {
     }
   })
 }
+
+// Saves a certificate with no lessons, whose code is that letter 20 times.
+fn refusal_of_certificate(learner: Int, letter: Str, issuer: Int = 1) -> Text {
+  refusal_of("""
+    insert into certificate (learner_id, issued_by, code, total_hours, night_hours,
+      daily_cap_minutes, lesson_ids, hours, lessons)
+    values ({learner}, {issuer}, repeat({letter}, 20), 3, 1, 120, array[]::bigint[], 'null', '[]')
+    """)
+}
+
+const withdraw_by: Sql =
+  "update certificate set withdrawn_at = now(), withdrawal_reason = 'x', withdrawn_by ="
+
+test "the database lets an administrator give a learner one valid certificate at a time" {
+  with_server(() => {
+    (ivy, ann, bo) = (add_instructor("Ivy").id, add_learner("Ann").id, add_learner("Bo").id)
+    expect refusal_of_certificate(ivy, "A").contains("learner_id_fkey")
+    expect refusal_of_certificate(ann, "A", issuer: ivy).contains("issued_by_fkey")
+    expect refusal_of_certificate(ann, "A") == "accepted"
+    expect refusal_of_certificate(ann, "B").contains("one_valid_certificate")
+
+    expect refusal_of("{withdraw_by} {ann}").contains("withdrawn_by_fkey")
+    expect refusal_of("{withdraw_by} 1") == "accepted"
+    expect refusal_of_certificate(bo, "A").contains("certificate_code_key")
+    expect refusal_of_certificate(ann, "B") == "accepted"
+  })
+}
+
+test "the database keeps a certificate as it was issued, except that it may be withdrawn once" {
+  with_server(() => {
+    (ann, bo, meg) = (add_learner("Ann").id, add_learner("Bo").id, school.add_admin("Meg").id)
+    expect refusal_of_certificate(ann, "A") == "accepted"
+
+    changes: List<Sql> = [
+      "id = 2",
+      "learner_id = {bo}",
+      "issued_at = issued_at - interval '1 day'",
+      "issued_by = {meg}",
+      "code = repeat('B', 20)",
+      "total_hours = 2",
+      "night_hours = 2",
+      "daily_cap_minutes = 2",
+      "lesson_ids = array[1]",
+      "hours = '1'",
+      "lessons = '[1]'",
+    ]
+    for change in changes {
+      expect refusal_of("update certificate set {change}").contains("certificate_is_final")
+      expect refusal_of("{withdraw_by} 1, {change}").contains("certificate_is_final")
+    }
+
+    expect refusal_of("{withdraw_by} 1") == "accepted"
+    expect refusal_of("{withdraw_by} {meg}").contains("withdrawal_is_final")
+    expect refusal_of(
+      "update certificate set withdrawn_at = null, withdrawal_reason = null, withdrawn_by = null"
+    ).contains("withdrawal_is_final")
+    expect refusal_of("delete from certificate").contains("certificate_is_kept")
+  })
+}
