@@ -180,3 +180,26 @@ Signatures is tables.OfParent {
 pub fn signatures_of(user: User) -> sql.Writable<Signatures, sql.Children> {
   Signatures.under(lessons_of(user).as_parents()).writable()
 }
+
+// ## Certificates
+
+pub type Certificates {}
+Certificates is tables.Shared { name = "certificate" }
+
+pub Certificates is row_ids.Table {
+  Key = Int
+  fn column() -> row_ids.Column { Certificates.whole().ids_in("id") }
+}
+
+// A certificate shows hours, so only its learner and the administrators see it.
+pub fn visible_certificates(user: User) -> sql.Rows<Certificates> {
+  certificates = Certificates.rows().read_only()
+  if user.role == :admin { certificates } else { certificates.where("learner_id = {user.id}") }
+}
+
+// This takes a User because a void may withdraw a certificate, and that route isn't only for
+// administrators.
+pub fn certificates_for_admin(user: User) -> sql.Writable<Certificates, sql.Everyone> {
+  if user.role != :admin { fail error.forbidden() }
+  Certificates.rows()
+}

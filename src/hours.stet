@@ -17,7 +17,7 @@ pub fn add_routes(edit router: http.Router<Text>) {
 
 pub data Learner is Json, Row { id: Int, name: Text }
 
-data HoursView is Json {
+pub data HoursView is Json {
   learner: Learner,
   requirements: Requirements,
   totals: format.Flat<Totals>,
@@ -32,16 +32,23 @@ fn show_hours(user: User, edit tx: Tx, id: Int) -> HoursView {
     }
   }
 
+  hours_and_entries(edit tx, user, id).0
+}
+
+// Returns a learner's hours, and the entries that they were worked out from.
+pub fn hours_and_entries(edit tx: Tx, user: User, id: Int) -> (HoursView, List<Entry>) {
   learner = error.found(tx.find<Learner>(access.learners_with_visible_hours(user), id))
   required = requirements.current(edit tx)
   entries = entries_by_learner(edit tx, user, [id]).get(id) else []
   dates = credit.by_date(entries, required.daily_cap_minutes)
-  HoursView {
+  view = HoursView {
     learner,
     requirements: required,
     totals: format.Flat(credit.totals(dates, required)),
     dates,
   }
+
+  (view, entries)
 }
 
 data EntryRow is Row { learner_id: Int, entry: Entry }

@@ -11,6 +11,8 @@ import server/db { Db, Tx }
 import server/http
 import ./access { Role }
 import ./accounts
+import ./certificate_views
+import ./certificates
 import ./database
 import ./hours
 import ./lesson_views
@@ -30,6 +32,8 @@ fn add_routes(edit router: http.Router<Text>) {
   requirements.add_routes(edit router)
   hours.add_routes(edit router)
   night_report.add_routes(edit router)
+  certificates.add_routes(edit router)
+  certificate_views.add_routes(edit router)
   router.health("/healthz", () => true)
 }
 

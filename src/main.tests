@@ -4,6 +4,7 @@ import server/access_test { Customer }
 import server/request_search
 import server/scenarios { fill_in_path, kill, served_routes, start }
 import server/test_db
+import ./denver
 import ./school {
   Person, add_instructor, add_learner, add_town, admin, cosign, record, sign, void, with_server,
 }
@@ -35,6 +36,9 @@ fn set_up_pair(name: Str) -> Customer {
   town = add_town(name)
   _ = school.set_requirements(2, 1, 60)
   _ = cosign(instructor, learner, town, "01T17:30", "01T18:30")
+  _ = cosign(instructor, learner, town, "02T17:30", "02T18:30")
+  issued = denver.certify(learner)
+  _ = learner.client.get("/certificates/{issued.int_at("id")}")
   _ = void(learner.client, record(instructor, learner, town, "03T09:00", "03T10:00").int_at("id"))
   _ = learner.client.get("/learners/{learner.id}/hours")
   _ = learner.client.get("/lessons?after={learner.client.get("/lessons?limit=1").text_at("next")}")
@@ -44,12 +48,20 @@ fn set_up_pair(name: Str) -> Customer {
   Customer {
     people: both,
     staff: [admin()],
-    staff_only: ["POST DELETE /accounts/*", "POST /locations/*", "PUT /requirements", "/reports/*"],
+    staff_only: [
+      "POST DELETE /accounts/*",
+      "POST /locations/*",
+      "PUT /requirements",
+      "/reports/*",
+      "POST /learners/*",
+    ],
     refused: [(learner.client, "POST /lessons")],
+    never_sees: [([instructor.client], "select code from certificate")],
     never_changes: [
       (both, "select id, name, role, token_hash::text from account order by id"),
       (both, "select * from sun_time order by location_id, date"),
       (both, "select * from requirements"),
+      (both, "select * from certificate order by id"),
       (
         [instructor.client],
         "select * from signature where signer_id = {learner.id} order by lesson_id",

@@ -1,0 +1,115 @@
+// The route that issues certificates.
+import clock
+import error
+import format
+import json { Json }
+import sql { Row }
+import server/db { Tx }
+import server/http { Created }
+import server/verbs { Verbs }
+import ./access { Admin, User }
+import ./certificate_views { Certificate }
+import ./credit { LessonCredit }
+import ./hours { HoursView }
+import ./lesson_views
+
+pub fn add_routes(edit router: http.Router<Text>) {
+  router.change("POST /learners/:id/certificates", issue_certificate)
+}
+
+fn issue_certificate(admin: Admin, edit tx: Tx, id: Int) -> Created<Certificate> {
+  user = access.as_user(admin)
+  (view, entries) = hours.hours_and_entries(edit tx, user, id)
+  valid = access.visible_certificates(user).where("learner_id = {id} and status = 'valid'")
+  if tx.one<Int>("select id from {valid}") is not none { fail already_certified() }
+  if not view.totals.value.is_complete {
+    fail error.conflict("That learner's hours aren't complete.", code: "not_complete")
+  }
+
+  credits = credit.by_lesson(entries, view.requirements.daily_cap_minutes)
+  lessons = describe_lessons(edit tx, user, credits)
+  added = save(edit tx, user, view, lessons)
+  Created(certificate_views.show_certificate(user, edit tx, added))
+}
+
+// Returns the new certificate's id.
+fn save(edit tx: Tx, user: User, view: HoursView, lessons: [CertifiedLesson]) -> Int {
+  required = view.requirements
+  tx.execute_one<Int>("""
+    insert into {access.certificates_for_admin(user)} (learner_id, issued_by, code,
+      total_hours, night_hours, daily_cap_minutes, lesson_ids, hours, lessons)
+    values ({view.learner.id}, {user.id}, {new_code()},
+      {required.total_hours}, {required.night_hours}, {required.daily_cap_minutes},
+      {lessons.map(lesson => lesson.id)}::bigint[],
+      {json.encode(view)}::text::json, {json.encode(lessons)}::text::json)
+    on conflict (learner_id) where status = 'valid' do nothing returning id
+    """)
+    else fail already_certified()
+}
+
+fn already_certified() -> error.Error {
+  error.conflict("That learner already has a valid certificate.", code: "already_certified")
+}
+
+// An office may type a code in from paper, so this leaves out I, O, 0 and 1.
+const code_alphabet: Str = "ABCDEFGHJKLMNPQRSTUVWXYZ23456789"
+
+// A code has 100 random bits, so guesses need no limit.
+fn new_code() -> Text {
+  var code = ""
+  for _ in 0..20 {
+    code.push_char(Char(code_alphabet[clock.random_id(code_alphabet.size)]))
+  }
+
+  code
+}
+
+data Named is Json { id: Int, name: Text }
+
+data Times is Json, Row {
+  starts_at: Moment,
+  ends_at: Moment,
+  instructor_signed_at: Moment?,
+  learner_signed_at: Moment?,
+}
+
+data CertifiedLesson is Json {
+  id: Int,
+  times: format.Flat<Times>,
+  instructor: Named,
+  location: Named,
+  minutes: format.Flat<LessonCredit>,
+}
+
+data LessonRow is Row {
+  id: Int,
+  times: Times,
+  instructor_id: Int,
+  instructor_name: Text,
+  location_id: Int,
+  location_name: Text,
+}
+
+// Returns the lessons that `credits` has, earliest first.
+fn describe_lessons(
+  edit tx: Tx,
+  user: User,
+  credits: Map<Int, LessonCredit>,
+) -> List<CertifiedLesson> {
+  rows = tx.all<LessonRow>("""
+    select lesson.id, starts_at, ends_at, instructor_signed_at, learner_signed_at,
+      instructor_id, account.name as instructor_name, location_id, location.name as location_name
+    from {lesson_views.visible_lessons(user)} lesson
+    join {access.visible_accounts(user)} on account.id = instructor_id
+    join {access.locations()} on location.id = location_id
+    where lesson.id = any({credits.keys()})
+    order by starts_at
+    """)
+  rows.map(row => CertifiedLesson {
+    id: row.id,
+    times: format.Flat(row.times),
+    instructor: Named { id: row.instructor_id, name: row.instructor_name },
+    location: Named { id: row.location_id, name: row.location_name },
+    minutes: format.Flat(credits[row.id]),
+  })
+}

@@ -1,0 +1,111 @@
+import keys
+import tasks
+import server/scenarios { anonymous, wait }
+import server/test_db
+import ./denver { certify, hours_of, lesson_ids, local, minutes_by_lesson, minutes_of, refusal }
+import ./school { add_learner, admin, cosign, set_requirements, sign, with_server }
+
+with scenarios
+with Keys, keys.KeyChecks = school.fake_keys()
+
+test "an administrator certifies a learner once, when their hours are complete" {
+  with_server(() => {
+    town = denver.open_with_d_pending()
+    expect refusal(certify(town.ann)) == "409 not_complete"
+
+    _ = sign(town.ann, town.d)
+    for person in [town.ann, town.ivy] {
+      expect person.client.post("/learners/{town.ann.id}/certificates", "").status() == 403
+    }
+
+    issued = certify(town.ann)
+    expect issued.status() == 201
+    expect issued.json_at("hours") == hours_of(town.ann).body and minutes_of(town.ann) == "110/100"
+    expect lesson_ids(issued) == [town.a, town.b, town.c, town.d]
+    expect minutes_by_lesson(issued, "driven") == ["60/0", "60/40", "0/60", "60/0"]
+    expect minutes_by_lesson(issued, "credited") == ["50/0", "0/40", "0/60", "60/0"]
+
+    expect refusal(certify(town.ann)) == "409 already_certified"
+    expect certify(town.ivy).status() == 404
+  })
+}
+
+test "a certificate says who issued it and when, and who signed each lesson and when" {
+  with_server(() => {
+    (town, meg) = (denver.open_with_d_pending(), school.add_admin("Meg"))
+    wait(1m)
+    signed = sign(town.ann, town.d)
+    wait(1m)
+    issued = meg.client.post("/learners/{town.ann.id}/certificates", "")
+    expect (issued.int_at("learner_id"), issued.int_at("issued_by")) == (town.ann.id, meg.id)
+    expect issued.text_at("issued_at").starts_with("2027-03-01T09:02")
+    expect issued.contains(
+      `"status":"valid","withdrawn_at":null,"withdrawn_by":null,"withdrawal_reason":null`
+    )
+
+    expect issued.json_at("lessons.3")
+      == json.object()
+        .put("id", town.d)
+        .put("starts_at", "2026-12-02T17:00:00.000Z")
+        .put("ends_at", "2026-12-02T18:00:00.000Z")
+        .put("instructor_signed_at", signed.text_at("instructor_signed_at"))
+        .put("learner_signed_at", signed.text_at("learner_signed_at"))
+        .object("instructor", json.object().put("id", town.joe.id).put("name", "Joe"))
+        .object("location", json.object().put("id", town.id).put("name", "Denver"))
+        .object("driven", json.object().put("day", 60).put("night", 0))
+        .object("credited", json.object().put("day", 60).put("night", 0))
+        .finish()
+  })
+}
+
+test "issuing needs requirements, and if they're for no hours, a certificate needs no lessons" {
+  with_server(() => {
+    ann = add_learner("Ann")
+    expect admin().post("/learners/99/certificates", "").status() == 404
+    expect refusal(certify(ann)) == "409 requirements_not_set"
+    _ = set_requirements(0, 0, 60)
+    expect certify(ann).json_at("lessons") == "[]"
+  })
+}
+
+test "a date's credit goes to what was really driven first, whatever the local clocks showed" {
+  with_server(() => {
+    (town, bo) = (denver.open(), add_learner("Bo"))
+    boston = school.add_location("Boston", "America/New_York")
+    _ = (school.supply_sun(boston, ["2026-12-03"], "07:00", "17:00"), set_requirements(1, 0, 70))
+    later = cosign(town.ivy, bo, town.id, local("03T10:00"), local("03T11:00"))
+    earlier = cosign(town.joe, bo, boston, "2026-12-03T11:00:00-05:00", "2026-12-03T12:00:00-05:00")
+    _ = school.void(admin(), cosign(town.ivy, bo, town.id, local("03T07:00"), local("03T08:00")))
+
+    issued = certify(bo)
+    expect lesson_ids(issued) == [earlier, later]
+    expect minutes_by_lesson(issued, "credited") == ["60/0", "10/0"]
+  })
+}
+
+test "of ten requests to certify a learner that arrive together, one succeeds" {
+  set_time_limit(5m)
+  with_server(() => {
+    ann = denver.open().ann
+    replies = simulate(only: [], () => tasks.map_index(10, _ => certify(ann)))
+    expect replies.count(reply => reply.status() == 201) == 1
+    expect replies.count(reply => refusal(reply) == "409 already_certified") == 9
+    expect test_db.rows("select id from certificate").size == 1
+  })
+}
+
+test "a request that's repeated with its key gets the same certificate" {
+  with_server(() => {
+    path = "/learners/{denver.open().ann.id}/certificates"
+    retrying = admin().with_header("idempotency-key", "k")
+    (first, second) = (retrying.post(path, ""), retrying.post(path, ""))
+    expect second.status() == 201 and second.body == first.body
+  })
+}
+
+test "codes have 20 capital letters and digits, and each place takes 32 values" {
+  codes = List.filled_by(1000, _ => new_code())
+  expect Set.of(codes).size == codes.size
+  expect codes.all(code => code.size == 20 and code.bytes.all(c => c is 'A'..='Z' | '0'..='9'))
+  for place in 0..20 { expect Set.of(codes.map(code => code[place])).size == 32 }
+}
