@@ -10,9 +10,11 @@ import server/http { SignedIn }
 import server/row_ids { Id }
 import server/tables
 import server/verbs
+import ./certificate_views { Verification }
 
 // ## Callers
-// A handler's first parameter is a User, an Instructor or an Admin.
+// A handler's first parameter is a User, an Instructor or an Admin. Only the check of a
+// certificate's code is open to anyone.
 
 // The library knows a role by its position, and lets the last one use an Admin's routes.
 pub type Role = learner | instructor | admin
@@ -202,4 +204,14 @@ pub fn visible_certificates(user: User) -> sql.Rows<Certificates> {
 pub fn certificates_for_admin(user: User) -> sql.Writable<Certificates, sql.Everyone> {
   if user.role != :admin { fail error.forbidden() }
   Certificates.rows()
+}
+
+// This is all that a caller with no token can reach.
+pub fn certificate_with_code(code: Str) -> sql.Rows<Verification> {
+  """
+    select account.name as learner_name, issued_at, total_hours, night_hours, daily_cap_minutes,
+      status, withdrawn_at
+    from {Certificates.rows()} join {Accounts.rows()} on account.id = learner_id
+    where code = {code}
+    """
 }

@@ -3,14 +3,18 @@ import error
 import format
 import json { Json }
 import sql { Row }
-import server/db { Tx }
-import server/http
+import server/db { Page, Tx }
+import server/http { Anyone }
+import server/owned
 import server/row_ids { Id }
 import server/verbs { Verbs }
 import ./access { Certificates, User }
+import ./requirements { Requirements }
 
 pub fn add_routes(edit router: http.Router<Text>) {
+  router.read("GET /certificates", list_certificates)
   router.query("GET /certificates/:id", show_certificate)
+  router.read("GET /verify/:code", verify_certificate)
 }
 
 pub type Status = valid | withdrawn
@@ -56,4 +60,31 @@ pub fn show_certificate(user: User, edit tx: Tx, id: Int) -> Certificate {
     hours: row.hours.value,
     lessons: row.lessons.value,
   }
+}
+
+data Filter is http.Query { learner_id: Int? = none, status: Status? = none }
+
+fn list_certificates(user: User, filter: Filter, paging: owned.Wanted<100>) -> Page<Summary> {
+  var rows = access.visible_certificates(user)
+  if filter.learner_id is some(id) { rows = rows.where("learner_id = {id}") }
+  if filter.status is some(status) { rows = rows.where("status = {status}") }
+  db.page<Summary>(rows, "issued_at desc, id desc", paging.page())
+}
+
+// What a licensing office is told.
+pub data Verification is Row {
+  learner_name: Text,
+  issued_at: Moment,
+  requirements: Requirements,
+  status: Status,
+  withdrawn_at: Moment?,
+}
+
+pub Verification is Json { writes_null = true }
+
+// A cache mustn't keep the reply, since the certificate may be withdrawn at any time.
+fn verify_certificate(_: Anyone, code: Str) -> http.Response {
+  certificate = access.certificate_with_code(code.upper_ascii())
+  found = error.found(db.one<Verification>("select * from {certificate}"))
+  http.json(200, json.encode(found)).header("cache-control", "no-store")
 }

@@ -1,6 +1,6 @@
 // The school that the tests of certificates start from. It requires 3 hours, 1 at night, with a cap
 // of 120, and the sun is up from 07:00 to 17:00 on the first five days of December 2026.
-import server/scenarios { Reply }
+import server/scenarios { Reply, anonymous }
 import ./school { Person, add_instructor, add_learner, admin, cosign, record, sign }
 
 pub data Denver { id: Int, ivy: Person, joe: Person, ann: Person, a: Int, b: Int, c: Int, d: Int }
@@ -56,3 +56,6 @@ pub fn minutes_by_lesson(certificate: Reply, kind: Str) -> List<Text> {
 pub fn lesson_ids(certificate: Reply) -> List<Int> {
   List.filled_by(certificate.int_at("lessons.size"), i => certificate.int_at("lessons.{i}.id"))
 }
+
+// Checks the certificate that was issued in this reply, as an office would.
+pub fn verify(issued: Reply) -> Reply { anonymous().get("/verify/{issued.text_at("code")}") }

@@ -39,6 +39,7 @@ fn set_up_pair(name: Str) -> Customer {
   _ = cosign(instructor, learner, town, "02T17:30", "02T18:30")
   issued = denver.certify(learner)
   _ = learner.client.get("/certificates/{issued.int_at("id")}")
+  _ = learner.client.get("/verify/{issued.text_at("code")}")
   _ = void(learner.client, record(instructor, learner, town, "03T09:00", "03T10:00").int_at("id"))
   _ = learner.client.get("/learners/{learner.id}/hours")
   _ = learner.client.get("/lessons?after={learner.client.get("/lessons?limit=1").text_at("next")}")
@@ -89,6 +90,9 @@ test "each route keeps one pair's lessons and hours from another" {
       // Any instructor may teach any learner, anywhere.
       :shared_input("POST /lessons", "learner_id"),
       :shared_input("POST /lessons", "location_id"),
+
+      // A certificate's code works for whoever has it.
+      :shared_input("GET /verify/:code", "code"),
     ],
     read_rows: test_db.rows,
   )
@@ -111,7 +115,7 @@ test "every list gives its first page for an empty `after`" {
       )
     }
 
-    expect lists.size >= 5
+    expect lists.size >= 6
     expect lists.filter(path => admin().get("{path}?after=").body != admin().get(path).body) == []
   })
 }
