@@ -1,4 +1,4 @@
-// The route that issues certificates.
+// The routes that issue and withdraw certificates.
 import clock
 import error
 import format
@@ -8,13 +8,15 @@ import server/db { Tx }
 import server/http { Created }
 import server/verbs { Verbs }
 import ./access { Admin, User }
-import ./certificate_views { Certificate }
+import ./certificate_views { Certificate, Status }
 import ./credit { LessonCredit }
 import ./hours { HoursView }
 import ./lesson_views
+import ./lessons { Reason }
 
 pub fn add_routes(edit router: http.Router<Text>) {
   router.change("POST /learners/:id/certificates", issue_certificate)
+  router.change("POST /certificates/:id/withdraw", withdraw_certificate)
 }
 
 fn issue_certificate(admin: Admin, edit tx: Tx, id: Int) -> Created<Certificate> {
@@ -112,4 +114,26 @@ fn describe_lessons(
     location: Named { id: row.location_id, name: row.location_name },
     minutes: format.Flat(credits[row.id]),
   })
+}
+
+data Withdrawal is Json { reason: Reason }
+
+fn withdraw_certificate(admin: Admin, edit tx: Tx, id: Int, withdrawal: Withdrawal) -> Certificate {
+  user = access.as_user(admin)
+  status = tx.one<Status>("select status from {access.visible_certificates(user)} where id = {id}")
+  if error.found(status) == :withdrawn {
+    fail error.conflict("That certificate has been withdrawn.", code: "withdrawn")
+  }
+
+  withdraw_all(edit tx, user, [id], withdrawal.reason)
+  certificate_views.show_certificate(user, edit tx, id)
+}
+
+// Each of these has to be valid, since the database refuses a second withdrawal.
+pub fn withdraw_all(edit tx: Tx, user: User, ids: [Int], reason: Str) {
+  tx.must_change("""
+    update {access.certificates_for_admin(user)}
+    set withdrawn_at = now(), withdrawn_by = {user.id}, withdrawal_reason = {reason}
+    where id = any({ids})
+    """)
 }

@@ -1,8 +1,11 @@
 import keys
 import tasks
-import server/scenarios { anonymous, wait }
+import server/scenarios { wait }
 import server/test_db
-import ./denver { certify, hours_of, lesson_ids, local, minutes_by_lesson, minutes_of, refusal }
+import ./denver {
+  certify, hours_of, lesson_ids, local, minutes_by_lesson, minutes_of, read_again, refusal, verify,
+  withdraw,
+}
 import ./school { add_learner, admin, cosign, set_requirements, sign, with_server }
 
 with scenarios
@@ -108,4 +111,59 @@ test "codes have 20 capital letters and digits, and each place takes 32 values" 
   expect Set.of(codes).size == codes.size
   expect codes.all(code => code.size == 20 and code.bytes.all(c => c is 'A'..='Z' | '0'..='9'))
   for place in 0..20 { expect Set.of(codes.map(code => code[place])).size == 32 }
+}
+
+test "an administrator withdraws a certificate once, and the office sees when but not why" {
+  with_server(() => {
+    (town, meg) = (denver.open(), school.add_admin("Meg"))
+    issued = certify(town.ann)
+    for person in [town.ann, town.ivy] { expect withdraw(person.client, issued).status() == 403 }
+    expect withdraw(admin(), issued, " ").status() == 400
+    expect withdraw(admin(), issued, "é".repeat(1001)).status() == 400
+    expect admin().post("/certificates/99/withdraw", `{"reason":"x"}`).status() == 404
+    expect read_again(issued).body == issued.body
+
+    wait(1m)
+    withdrawn = withdraw(meg.client, issued)
+    expect withdrawn.status() == 200 and withdrawn.text_at("status") == "withdrawn"
+    expect withdrawn.text_at("withdrawn_at").starts_with("2027-03-01T09:01")
+    expect withdrawn.int_at("withdrawn_by") == meg.id
+    expect withdrawn.text_at("withdrawal_reason") == "Issued by mistake"
+    for field in ["id", "learner_id", "issued_at", "issued_by", "code", "hours", "lessons"] {
+      expect withdrawn.json_at(field) == issued.json_at(field)
+    }
+
+    expect refusal(withdraw(admin(), issued, "Again")) == "409 withdrawn"
+    expect read_again(issued).body == withdrawn.body
+
+    checked = verify(issued)
+    expect checked.text_at("status") == "withdrawn" and not checked.contains("mistake")
+    expect checked.text_at("withdrawn_at") == withdrawn.text_at("withdrawn_at")
+  })
+}
+
+test "a withdrawn certificate stays on record beside its learner's new one" {
+  with_server(() => {
+    ann = denver.open().ann
+    first = withdraw(admin(), certify(ann))
+    second = certify(ann)
+    expect second.text_at("code") != first.text_at("code")
+    expect ann.client.get("/certificates").int_at("items.size") == 2
+    for (status, certificate) in [("withdrawn", first), ("valid", second)] {
+      page = ann.client.get("/certificates?status={status}")
+      expect page.int_at("items.size") == 1
+        and page.int_at("items.0.id") == certificate.int_at("id")
+    }
+  })
+}
+
+test "of two withdrawals that arrive together, one succeeds" {
+  set_time_limit(5m)
+  with_server(() => {
+    issued = certify(denver.open().ann)
+    replies = simulate(only: [], () => tasks.map_index(2, i => withdraw(admin(), issued, "{i}")))
+    expect replies.map(reply => reply.status()).sorted() == [200, 409]
+    kept = read_again(issued)
+    expect replies.any(reply => reply.body == kept.body)
+  })
 }

@@ -1,6 +1,7 @@
 // The school that the tests of certificates start from. It requires 3 hours, 1 at night, with a cap
 // of 120, and the sun is up from 07:00 to 17:00 on the first five days of December 2026.
-import server/scenarios { Reply, anonymous }
+import json
+import server/scenarios { Reply, TestClient, anonymous }
 import ./school { Person, add_instructor, add_learner, admin, cosign, record, sign }
 
 pub data Denver { id: Int, ivy: Person, joe: Person, ann: Person, a: Int, b: Int, c: Int, d: Int }
@@ -59,3 +60,8 @@ pub fn lesson_ids(certificate: Reply) -> List<Int> {
 
 // Checks the certificate that was issued in this reply, as an office would.
 pub fn verify(issued: Reply) -> Reply { anonymous().get("/verify/{issued.text_at("code")}") }
+
+pub fn withdraw(client: TestClient, issued: Reply, reason: Str = "Issued by mistake") -> Reply {
+  body = json.object().put("reason", reason).finish()
+  client.post("/certificates/{issued.int_at("id")}/withdraw", body)
+}

@@ -104,7 +104,7 @@ fn sign_lesson(user: User, edit tx: Tx, id: Int) -> LessonView {
   lesson_views.show_lesson(user, edit tx, id)
 }
 
-type Reason = Text
+pub type Reason = Text
   where not it.is_blank() and it.char_count() <= 1000, "must have 1 to 1000 characters"
 
 data Voiding is Json { reason: Reason }

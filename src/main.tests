@@ -37,7 +37,10 @@ fn set_up_pair(name: Str) -> Customer {
   _ = school.set_requirements(2, 1, 60)
   _ = cosign(instructor, learner, town, "01T17:30", "01T18:30")
   _ = cosign(instructor, learner, town, "02T17:30", "02T18:30")
+  _ = denver.withdraw(admin(), denver.certify(learner), "Issued to {name} by mistake")
   issued = denver.certify(learner)
+  next = learner.client.get("/certificates?limit=1").text_at("next")
+  _ = learner.client.get("/certificates?after={next}")
   _ = learner.client.get("/certificates/{issued.int_at("id")}")
   _ = learner.client.get("/verify/{issued.text_at("code")}")
   _ = void(learner.client, record(instructor, learner, town, "03T09:00", "03T10:00").int_at("id"))
@@ -55,6 +58,7 @@ fn set_up_pair(name: Str) -> Customer {
       "PUT /requirements",
       "/reports/*",
       "POST /learners/*",
+      "POST /certificates/*",
     ],
     refused: [(learner.client, "POST /lessons")],
     never_sees: [([instructor.client], "select code from certificate")],

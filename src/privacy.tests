@@ -1,8 +1,9 @@
 // Each of these plays a scene with and without a secret, and fails if any route answers an outsider
 // differently. That catches a leak through a count, an order or a refusal too.
 import keys
-import server/scenarios
+import server/scenarios { anonymous }
 import server/two_worlds
+import ./denver
 import ./school {
   add_instructor, add_learner, add_town, admin, cosign, record, set_requirements, sign, void,
   with_server,
@@ -55,5 +56,27 @@ test "an instructor who finds a learner busy can't tell with whom, where or for 
     expect record(jon, ann, town, "01T09:30", "01T09:45").text_at("code") == "learner_busy"
     expect record(jon, ann, town, "02T09:00", "02T10:00").status() == 201
     worlds.also_get(filters_for(ann.id, ivy.id))
+  })
+}
+
+test "whoever has a certificate's code can't tell its learner's hours, or who withdrew it or why" {
+  set_time_limit(5m)
+  two_worlds.run(with_server, worlds => {
+    (ivy, ann, bo, town) =
+      (add_instructor("Ivy"), add_learner("Ann"), add_learner("Bo"), add_town())
+    meg = school.add_admin("Meg")
+    _ = set_requirements(1, 0, 120)
+    _ = worlds.secretly_either(
+      owner: ann.client,
+      outsiders: [bo.client, anonymous()],
+      () => {
+        _ = cosign(ivy, ann, town, "01T09:00", "01T10:00")
+        denver.withdraw(admin(), denver.certify(ann), "Mistake")
+      },
+      () => {
+        _ = cosign(ivy, ann, town, "02T19:00", "02T21:00")
+        denver.withdraw(meg.client, denver.certify(ann), "Forgery")
+      },
+    )
   })
 }
