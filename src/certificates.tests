@@ -167,3 +167,22 @@ test "of two withdrawals that arrive together, one succeeds" {
     expect replies.any(reply => reply.body == kept.body)
   })
 }
+
+test "a learner keeps their certificate's requirements and cap until it's withdrawn" {
+  with_server(() => {
+    (ann, bo) = (denver.open().ann, add_learner("Bo"))
+    issued = certify(ann)
+    _ = set_requirements(10, 5, 60)
+    expect hours_of(ann).body == issued.json_at("hours") and read_again(issued).body == issued.body
+    expect hours_of(bo).int_at("requirements.total_hours") == 10
+    earlier = admin().get("/reports/night-shortfall")
+    expect earlier.int_at("items.size") == 1 and earlier.int_at("items.0.learner.id") == bo.id
+    expect refusal(certify(ann)) == "409 already_certified"
+
+    expect withdraw(admin(), issued).status() == 200
+    expect minutes_of(ann) == "30/90"
+    expect admin().get("/reports/night-shortfall").int_at("items.0.night_minutes_lacking") == 210
+    expect verify(issued).int_at("requirements.total_hours") == 3
+    expect refusal(certify(ann)) == "409 not_complete"
+  })
+}

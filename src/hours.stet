@@ -32,13 +32,23 @@ fn show_hours(user: User, edit tx: Tx, id: Int) -> HoursView {
     }
   }
 
+  // Those are their valid certificate's, or else the school's.
+  claim if succeeds {
+    any requirements.current(_) returned of_school {
+      any requirements.of_certified(_, _, _) returned certified {
+        result.requirements == (certified.get(id) else of_school)
+      }
+    }
+  }
+
   hours_and_entries(edit tx, user, id).0
 }
 
 // Returns a learner's hours, and the entries that they were worked out from.
 pub fn hours_and_entries(edit tx: Tx, user: User, id: Int) -> (HoursView, List<Entry>) {
   learner = error.found(tx.find<Learner>(access.learners_with_visible_hours(user), id))
-  required = requirements.current(edit tx)
+  of_school = requirements.current(edit tx)
+  required = requirements.of_certified(edit tx, user, [id]).get(id) else of_school
   entries = entries_by_learner(edit tx, user, [id]).get(id) else []
   dates = credit.by_date(entries, required.daily_cap_minutes)
   view = HoursView {

@@ -22,7 +22,8 @@ pub fn add_routes(edit router: http.Router<Text>) {
 type PageSize = Int where 1 <= it <= 100
 data Paging is http.Query { after: Int? = none, limit: PageSize = 100 }
 
-data Logbook { learner: Learner, entries: List<Entry> }
+// `certified` has the requirements on the learner's valid certificate.
+data Logbook { learner: Learner, certified: Requirements?, entries: List<Entry> }
 data Shortfall { learner: Learner, totals: Totals }
 
 data Teaching is Json, Row {
@@ -103,7 +104,8 @@ fn shortfalls_in(logbooks: [Logbook], required: Requirements) -> List<Shortfall>
   for at, logbook in logbooks {
     invariant found.map(each => each.learner) == lacking_night(logbooks[..at], required)
 
-    totals = credit.totals(credit.by_date(logbook.entries, required.daily_cap_minutes), required)
+    own = logbook.certified else required
+    totals = credit.totals(credit.by_date(logbook.entries, own.daily_cap_minutes), own)
     if totals.night_minutes_lacking > 0 {
       found.push(Shortfall { learner: logbook.learner, totals })
     }
@@ -123,8 +125,14 @@ fn read_batch(edit tx: Tx, user: User, after: Int) -> List<Logbook> {
     """)
   if learners.is_empty() { return [] }
 
-  var entries = hours.entries_by_learner(edit tx, user, learners.map(learner => learner.id))
-  learners.map(learner => Logbook { learner, entries: entries.swap_remove(learner.id) else [] })
+  ids = learners.map(learner => learner.id)
+  certified = requirements.of_certified(edit tx, user, ids)
+  var entries = hours.entries_by_learner(edit tx, user, ids)
+  learners.map(learner => Logbook {
+    learner,
+    certified: certified.get(learner.id),
+    entries: entries.swap_remove(learner.id) else [],
+  })
 }
 
 data TeachingRow is Row { learner_id: Int, teaching: Teaching }
@@ -148,7 +156,8 @@ fn teachers_of(edit tx: Tx, user: User, learner_ids: [Int]) -> List<TeachingRow>
 spec fn lacking_night(logbooks: [Logbook], required: Requirements) -> [Learner] {
   logbooks
     .filter(logbook => {
-      credit.night_earned(logbook.entries, required.daily_cap_minutes) < required.night_hours * 60
+      own = logbook.certified else required
+      credit.night_earned(logbook.entries, own.daily_cap_minutes) < own.night_hours * 60
     })
     .map(logbook => logbook.learner)
 }

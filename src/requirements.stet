@@ -29,6 +29,19 @@ pub fn current(edit tx: Tx) -> Requirements {
   )
 }
 
+data CertifiedRow is Row { learner_id: Int, required: Requirements }
+
+// Returns the requirements on each learner's valid certificate, which take the place of the
+// school's. A learner who has none is left out.
+pub fn of_certified(edit tx: Tx, user: User, learner_ids: [Int]) -> Map<Int, Requirements> {
+  rows = tx.all<CertifiedRow>("""
+    select learner_id, total_hours, night_hours, daily_cap_minutes
+    from {access.visible_certificates(user)}
+    where learner_id = any({learner_ids}) and status = 'valid'
+    """)
+  Map.of(rows, row => (row.learner_id, row.required))
+}
+
 fn show_requirements(_: User, edit tx: Tx) -> Requirements { current(edit tx) }
 
 fn set_requirements(admin: Admin, edit tx: Tx, new: Requirements) -> Requirements {
