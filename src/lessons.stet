@@ -8,6 +8,7 @@ import server/db { Tx }
 import server/http { Created }
 import server/verbs { Verbs }
 import ./access { Instructor, User }
+import ./backing
 import ./lesson_time
 import ./lesson_views { LessonView }
 import ./stretches { Stretch }
@@ -107,12 +108,13 @@ fn sign_lesson(user: User, edit tx: Tx, id: Int) -> LessonView {
 pub type Reason = Text
   where not it.is_blank() and it.char_count() <= 1000, "must have 1 to 1000 characters"
 
-data Voiding is Json { reason: Reason }
+data Voiding is Json { reason: Reason, withdraw_certificates: Bool = false }
 
 // Until both have signed, either person may void a lesson, so a learner can clear a false entry
 // that blocks their time. After that it takes an administrator.
 fn void_lesson(user: User, edit tx: Tx, id: Int, voiding: Voiding) -> LessonView {
-  match lesson_views.find_lesson(edit tx, user, id).standing.status() {
+  lesson = lesson_views.find_lesson(edit tx, user, id)
+  match lesson.standing.status() {
     :pending => {}
     :cosigned => if user.role != :admin {
       fail error.forbidden("Only an administrator can void a cosigned lesson.", code: "cosigned")
@@ -125,6 +127,13 @@ fn void_lesson(user: User, edit tx: Tx, id: Int, voiding: Voiding) -> LessonView
     set voided_at = now(), voided_by = {user.id}, void_reason = {voiding.reason}
     where id = {id}
     """)
+
+  // A pending lesson isn't on any certificate.
+  if lesson.standing.status() == :cosigned {
+    learner_id = lesson.details.learner_id
+    backing.keep(edit tx, user, [learner_id], voiding.withdraw_certificates, voiding.reason)
+  }
+
   lesson_views.show_lesson(user, edit tx, id)
 }
 

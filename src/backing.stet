@@ -1,0 +1,59 @@
+// Keeps every valid certificate backed by its own lessons. A correction is saved first, and then
+// calls `keep` in the same transaction, so that a refusal undoes it.
+import error
+import sql { Row }
+import server/db { Tx }
+import ./access { User }
+import ./certificates
+import ./credit { Entry }
+import ./hours
+import ./requirements { Requirements }
+
+// Fails if any of these learners' valid certificates is now unbacked. If `withdraws` is true, it
+// withdraws those instead, for that reason.
+pub fn keep(edit tx: Tx, user: User, learner_ids: [Int], withdraws: Bool, reason: Str) {
+  // Anyone else would see only some of the certificates and lessons.
+  require user.role == :admin
+
+  broken = find_unbacked(edit tx, user, learner_ids)
+  lowest_id = broken.min() else return
+  if not withdraws {
+    fail error.conflict(
+      "That would leave {broken.size} of the valid certificates unbacked, and the lowest id is {lowest_id}. To withdraw them too, add \"withdraw_certificates\":true.",
+      code: "breaks_certificate",
+    )
+  }
+
+  certificates.withdraw_all(edit tx, user, broken, reason)
+}
+
+// What a certificate requires, and the lessons that have to meet that.
+data Terms is Row { id: Int, learner_id: Int, required: Requirements, lesson_ids: Set<Int> }
+
+// This many learners' lessons are in memory at once.
+const batch_size = 200
+
+fn find_unbacked(edit tx: Tx, user: User, learner_ids: [Int]) -> List<Int> {
+  var broken = List<Int>()
+  for batch in learner_ids.chunks(batch_size) {
+    valid = tx.all<Terms>("""
+      select id, learner_id, total_hours, night_hours, daily_cap_minutes, lesson_ids
+      from {access.visible_certificates(user)}
+      where learner_id = any({batch}) and status = 'valid'
+      """)
+    if valid.is_empty() { continue }
+
+    entries = hours.entries_by_learner(edit tx, user, valid.map(terms => terms.learner_id))
+    for terms in valid {
+      if not is_backed(terms, entries.get(terms.learner_id) else []) { broken.push(terms.id) }
+    }
+  }
+
+  broken
+}
+
+// `entries` are the learner's as they are now, including any that were cosigned later.
+fn is_backed(terms: Terms, entries: [Entry]) -> Bool {
+  own = entries.filter(entry => terms.lesson_ids.has(entry.lesson_id))
+  credit.totals(credit.by_date(own, terms.required.daily_cap_minutes), terms.required).is_complete
+}
