@@ -2,6 +2,7 @@
 // calls `keep` in the same transaction, so that a refusal undoes it.
 import error
 import sql { Row }
+import time { Date }
 import server/db { Tx }
 import ./access { User }
 import ./certificates
@@ -25,6 +26,22 @@ pub fn keep(edit tx: Tx, user: User, learner_ids: [Int], withdraws: Bool, reason
   }
 
   certificates.withdraw_all(edit tx, user, broken, reason)
+}
+
+// Returns the learners who have a valid certificate, and a lesson there on any of those dates.
+pub fn certified_learners_at(
+  edit tx: Tx,
+  user: User,
+  location_id: Int,
+  dates: [Date],
+) -> List<Int> {
+  tx.all<Int>("""
+    select learner_id from {access.visible_certificates(user)} where status = 'valid'
+    intersect
+    select learner_id
+    from {access.lessons_of(user)} join {access.stretches_of(user)} on stretch.lesson_id = lesson.id
+    where stretch.location_id = {location_id} and stretch.date = any({dates}::date[])
+    """)
 }
 
 // What a certificate requires, and the lessons that have to meet that.

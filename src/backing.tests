@@ -5,7 +5,9 @@ import server/scenarios { Reply, TestClient }
 import ./denver {
   certify, lesson_ids, local, minutes_by_lesson, minutes_of, read_again, refusal, verify,
 }
-import ./school { admin, record, set_requirements, sign, void, with_server }
+import ./school {
+  Person, SunEntry, add_learner, cosign, admin, record, set_requirements, sign, void, with_server,
+}
 
 with scenarios
 with Keys, keys.KeyChecks = school.fake_keys()
@@ -87,5 +89,91 @@ test "of two voids that arrive together, and would only break a certificate toge
     replies = simulate(only: [], () => tasks.map_index(2, i => void(admin(), [town.a, town.b][i])))
     expect replies.filter(reply => reply.status() != 200).map(reply => refusal(reply))
       == ["409 breaks_certificate"]
+  })
+}
+
+// Each of `sunsets` has a day of December 2026 and a time, as in "03 17:01".
+fn move_sunsets(location: Int, sunsets: [Str], is_marked: Bool = false) -> Reply {
+  days = sunsets.map(each => SunEntry {
+    date: "2026-12-{each[..2]}",
+    sunrise: "07:00",
+    sunset: each[3..],
+  })
+
+  if not is_marked { return school.supply_days(location, days) }
+
+  body = json.object().put("days", days).put("withdraw_certificates", true)
+  admin().post("/locations/{location}/sun-times", body.finish())
+}
+
+// Adds a learner who drove from 16:00 to 17:30 on December 3 and 4, which is just enough.
+fn add_dusk_learner(name: Str, location: Int) -> Person {
+  (instructor, learner) = (school.add_instructor("Instructor of {name}"), add_learner(name))
+  for day in 3..=4 {
+    _ = cosign(instructor, learner, location, local("0{day}T16:00"), local("0{day}T17:30"))
+  }
+
+  learner
+}
+
+test "a request's sun times are judged together, and withdraw just the certificates they break" {
+  with_server(() => {
+    town = denver.open()
+    bo = add_dusk_learner("Bo", town.id)
+    (of_ann, of_bo) = (certify(town.ann), certify(bo))
+    expect minutes_of(bo) == "120/60"
+
+    saved = admin().get("/locations/{town.id}/sun-times").body
+    expect refusal(move_sunsets(town.id, ["06 17:00", "03 17:01"])) == "409 breaks_certificate"
+    expect refusal(move_sunsets(town.id, ["03 17:01", "06 12:30"])) == "400 sun_times_unlikely"
+    expect admin().get("/locations/{town.id}/sun-times").body == saved
+
+    expect move_sunsets(town.id, ["03 17:10", "04 16:50"], each(false, true)).status() == 204
+    expect read_again(of_bo).body == of_bo.body
+    expect minutes_by_lesson(of_bo, "credited") == ["60/30", "60/30"]
+
+    expect move_sunsets(town.id, ["04 17:00"], is_marked: true).status() == 204
+    expect read_again(of_bo).text_at("withdrawal_reason") == "Sun times were corrected."
+    expect read_again(of_ann).body == of_ann.body
+    report = admin().get("/reports/night-shortfall")
+    expect report.int_at("items.0.learner.id") == bo.id
+    expect report.int_at("items.0.night_minutes_lacking") == 10
+
+    expect move_sunsets(town.id, ["03 17:00"]).status() == 204
+    expect denver.hours_of(bo).json_at("is_complete") == "true"
+    expect verify(of_bo).text_at("status") == "withdrawn"
+  })
+}
+
+test "a refusal says how many valid certificates would break, and gives the lowest id" {
+  with_server(() => {
+    town = denver.open()
+    learners = ["Bo", "Cy", "Di"].map(name => add_dusk_learner(name, town.id))
+    _ = (certify(town.ann), denver.withdraw(admin(), certify(learners[0])))
+    expect (certify(learners[2]).int_at("id"), certify(learners[1]).int_at("id")) == (3, 4)
+    expect move_sunsets(town.id, ["03 17:01"])
+      .text_at("error")
+      .starts_with("That would leave 2 of the valid certificates unbacked, and the lowest id is 3.")
+
+    expect move_sunsets(town.id, ["03 17:01"], is_marked: true).status() == 204
+    expect admin().get("/certificates?status=valid").int_at("items.size") == 1
+  })
+}
+
+test "of sun times and a request that clashes with them, which arrive together, one succeeds" {
+  set_time_limit(5m)
+  with_server(() => {
+    town = denver.open()
+    bo = add_dusk_learner("Bo", town.id)
+
+    // Once he's certified with a minute to spare, either date can lose it, but not both.
+    is_certified = each(false, true)
+    if is_certified { _ = (move_sunsets(town.id, ["04 16:59"]), certify(bo)) }
+    statuses = simulate(only: [], () => tasks.map_index(2, i => {
+      if i == 0 { return move_sunsets(town.id, ["03 17:01"]).status() }
+      (if is_certified { move_sunsets(town.id, ["04 17:00"]) } else { certify(bo) }).status()
+    }))
+
+    expect statuses == [204, 409] or statuses == [409, if is_certified { 204 } else { 201 }]
   })
 }

@@ -246,5 +246,11 @@ pub Migrations is db.Schema {
     ),
     db_rules.on_update("withdrawal_is_final", "certificate", "old.withdrawn_at is null"),
     db_rules.on_delete("certificate_is_kept", "certificate", "false"),
+
+    // This finds the learners whom a date's new sun times affect.
+    db.step(
+      "index_stretch_by_date",
+      "create index concurrently if not exists stretch_by_date on stretch (location_id, date)",
+    ),
   ]
 }

@@ -11,6 +11,7 @@ import server/row_ids { Id }
 import server/verbs { Verbs }
 import ./access { Admin, Locations, User }
 import ./accounts { Name }
+import ./backing
 import ./clock_time { ClockTime }
 import ./sun { Sun }
 
@@ -65,7 +66,7 @@ fn SuppliedDay.without_mark(self) -> SunTime {
   SunTime { date: @date, sunrise: @sunrise, sunset: @sunset }
 }
 
-data SuppliedSunTimes is Json { days: List<SuppliedDay> }
+data SuppliedSunTimes is Json { days: List<SuppliedDay>, withdraw_certificates: Bool = false }
 data SunTimeRow is Row { location_id: Int, day: SunTime }
 
 // Adds these dates, or replaces their times, and leaves the other dates alone. Credit is worked out
@@ -85,6 +86,10 @@ fn supply_sun_times(admin: Admin, edit tx: Tx, id: Int, supplied: SuppliedSunTim
     supplied.days.map(day => SunTimeRow { location_id: id, day: day.without_mark() }),
     "(location_id, date) do update set sunrise = excluded.sunrise, sunset = excluded.sunset",
   )
+
+  user = access.as_user(admin)
+  affected = backing.certified_learners_at(edit tx, user, id, supplied.days.map(day => day.date))
+  backing.keep(edit tx, user, affected, supplied.withdraw_certificates, "Sun times were corrected.")
 }
 
 // Fails for the first entry that can't be saved.
