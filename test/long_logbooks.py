@@ -2,7 +2,7 @@
 """Reads hours and the report from the built server, where there are very many lessons."""
 from concurrent.futures import ThreadPoolExecutor
 
-from school import ADMIN, add_person, day, run_sql, servers, succeed
+from school import ADMIN, add_person, day, load, servers, succeed
 
 
 def add_town():
@@ -10,13 +10,6 @@ def add_town():
     days = [{"date": day(n), "sunrise": "07:00", "sunset": "18:00"} for n in range(101)]
     succeed(ADMIN, "POST", f"/locations/{town}/sun-times", {"days": days})
     return town
-
-
-def load(statements):
-    """Saves rows that the routes would, but skips the database's rules, which would take minutes."""
-    tables = ["lesson", "stretch", "signature"]
-    off, on = ("".join(f"alter table {table} {verb} trigger user;" for table in tables) for verb in ["disable", "enable"])
-    run_sql(f"begin; {off} {statements}; {on} commit; analyze account, sun_time, {', '.join(tables)}")
 
 
 def flood_of_false_entries(town):

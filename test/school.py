@@ -47,6 +47,13 @@ def run_sql(statements):
     subprocess.run(command, check=True, text=True, input=statements)
 
 
+def load(statements):
+    """Saves rows that the routes would, but skips the database's rules, which would take minutes."""
+    tables = ["lesson", "stretch", "signature"]
+    off, on = ("".join(f"alter table {table} {verb} trigger user;" for table in tables) for verb in ["disable", "enable"])
+    run_sql(f"begin; {off} {statements}; {on} commit; analyze account, sun_time, {', '.join(tables)}")
+
+
 def wait_for_server(copy):
     deadline = time.monotonic() + 60
     while True:
