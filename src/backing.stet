@@ -16,6 +16,18 @@ pub fn keep(edit tx: Tx, user: User, learner_ids: [Int], withdraws: Bool, reason
   // Anyone else would see only some of the certificates and lessons.
   require user.role == :admin
 
+  // It only returns if none was found unbacked, or if it has withdrawn them.
+  claim if succeeds {
+    any find_unbacked(_, _, _) returned found {
+      found.is_empty() or certificates.withdraw_all returned _
+    }
+  }
+
+  // It withdraws exactly those, and only if it was asked to.
+  claim before certificates.withdraw_all(_, _, ids, _) {
+    withdraws and any find_unbacked(_, _, _) returned found { ids == found }
+  }
+
   broken = find_unbacked(edit tx, user, learner_ids)
   lowest_id = broken.min() else return
   if not withdraws {
@@ -71,6 +83,16 @@ fn find_unbacked(edit tx: Tx, user: User, learner_ids: [Int]) -> List<Int> {
 
 // `entries` are the learner's as they are now, including any that were cosigned later.
 fn is_backed(terms: Terms, entries: [Entry]) -> Bool {
+  spec on_it = entries.filter(entry => terms.lesson_ids.has(entry.lesson_id))
+  spec required = terms.required
+  claim result
+    == (credit.night_earned(on_it, required.daily_cap_minutes) >= required.night_hours * 60
+      and credit.all_earned(on_it, required.daily_cap_minutes) >= required.total_hours * 60)
+
+  // However much else its learner has driven, it doesn't stand once all of its own lessons are
+  // gone.
+  claim if on_it.is_empty() and required.total_hours > 0 { not result }
+
   own = entries.filter(entry => terms.lesson_ids.has(entry.lesson_id))
   credit.totals(credit.by_date(own, terms.required.daily_cap_minutes), terms.required).is_complete
 }

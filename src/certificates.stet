@@ -9,10 +9,11 @@ import server/http { Created }
 import server/verbs { Verbs }
 import ./access { Admin, User }
 import ./certificate_views { Certificate, Status }
-import ./credit { LessonCredit }
+import ./credit { Entry, LessonCredit }
 import ./hours { HoursView }
 import ./lesson_views
 import ./lessons { Reason }
+import ./requirements { Requirements }
 
 pub fn add_routes(edit router: http.Router<Text>) {
   router.change("POST /learners/:id/certificates", issue_certificate)
@@ -20,6 +21,13 @@ pub fn add_routes(edit router: http.Router<Text>) {
 }
 
 fn issue_certificate(admin: Admin, edit tx: Tx, id: Int) -> Created<Certificate> {
+  // Nobody is certified who is a minute short of the requirements on their certificate.
+  claim before save(_, _, saved, _) {
+    any hours.entries_by_learner(_, _, _) returned found {
+      is_enough(found.get(id) else [], saved.requirements)
+    }
+  }
+
   user = access.as_user(admin)
   (view, entries) = hours.hours_and_entries(edit tx, user, id)
   valid = access.visible_certificates(user).where("learner_id = {id} and status = 'valid'")
@@ -136,4 +144,11 @@ pub fn withdraw_all(edit tx: Tx, user: User, ids: [Int], reason: Str) {
     set withdrawn_at = now(), withdrawn_by = {user.id}, withdrawal_reason = {reason}
     where id = any({ids})
     """)
+}
+
+// ## What the claims mean
+
+spec fn is_enough(entries: [Entry], required: Requirements) -> Bool {
+  credit.night_earned(entries, required.daily_cap_minutes) >= required.night_hours * 60
+    and credit.all_earned(entries, required.daily_cap_minutes) >= required.total_hours * 60
 }

@@ -79,6 +79,8 @@ fn supply_sun_times(admin: Admin, edit tx: Tx, id: Int, supplied: SuppliedSunTim
     }
   }
 
+  claim if succeeds { backing.keep returned _ }
+
   _ = error.found(tx.find<Location>(access.locations(), id))
   check_days(supplied.days)
   _ = tx.insert_all(

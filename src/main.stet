@@ -24,6 +24,12 @@ import ./requirements
 // No other route can save sun times, so none gets around that one's checks.
 claim never uses access.sun_times_for_admin except [locations.supply_sun_times]
 
+// Nor can any other function write a certificate.
+claim never uses access.certificates_for_admin except [
+  certificates.issue_certificate,
+  certificates.withdraw_all,
+]
+
 fn add_routes(edit router: http.Router<Text>) {
   accounts.add_routes(edit router)
   locations.add_routes(edit router)
