@@ -121,9 +121,24 @@ pub data LessonCredit is Json { driven: Minutes = Minutes {}, credited: Minutes 
 // Shares each date's credit among its cosigned lessons, and returns them by id. A date's entries
 // have to be in the order that they were driven.
 pub fn by_lesson(entries: [Entry], cap: DailyCap) -> Map<Int, LessonCredit> {
+  // The lessons add up to the learner's hours.
+  claim result.values().sum(lesson => lesson.credited.night) == night_earned(entries, cap)
+  claim result.values().sum(lesson => lesson.credited.day + lesson.credited.night)
+    == all_earned(entries, cap)
+
+  // No lesson is credited with more day or night than was driven in it.
+  claim every _, lesson in result {
+    lesson.credited.day <= lesson.driven.day and lesson.credited.night <= lesson.driven.night
+  }
+
   shares = by_entry(entries, cap)
   var lessons = Map<Int, LessonCredit>()
   for at, entry in entries {
+    invariant lessons.values().sum(each => each.credited.night)
+      == shares[..at].sum(share => share.night)
+    invariant lessons.values().sum(each => each.credited.day + each.credited.night)
+      == shares[..at].sum(share => share.day + share.night)
+
     if entry.standing.status() != :cosigned { continue }
 
     minutes = entry.stretch.day_and_night(entry.sun)
@@ -137,27 +152,85 @@ pub fn by_lesson(entries: [Entry], cap: DailyCap) -> Map<Int, LessonCredit> {
 
 // Returns each entry's share of its date's credit.
 fn by_entry(entries: [Entry], cap: DailyCap) -> List<Minutes> {
+  claim result.size == entries.size
+  claim every i in 0..entries.size { is_within(result[i], entries[i]) }
+  claim result.sum(share => share.night) == night_earned(entries, cap)
+  claim result.sum(share => share.day + share.night) == all_earned(entries, cap)
+
   driven = driven_by_date(entries)
   var given_by_date = Map<Date, Minutes>(), shares = List<Minutes>()
-  for entry in entries {
+  for at, entry in entries {
+    invariant shares.size == at
+    invariant every i in 0..at { is_within(shares[i], entries[i]) }
+    invariant given_by_date.keys() == cosigned_dates(entries[..at])
+    invariant every date: Date {
+      has_given(given_by_date, entries[..at], date, cap, night_driven(entries, date))
+    }
+
+    invariant shares.sum(each => each.night) == given_by_date.values().sum(each => each.night)
+    invariant shares.sum(each => each.day + each.night)
+      == given_by_date.values().sum(each => each.day + each.night)
+
     if entry.standing.status() != :cosigned {
       shares.push(Minutes {})
       continue
     }
 
     minutes = entry.stretch.day_and_night(entry.sun)
-    earned = capped(driven[entry.stretch.date], cap)
+    left_for_day = cap - capped(driven[entry.stretch.date], cap).night
     edit given = given_by_date.get_or_insert(entry.stretch.date, Minutes {})
     share = Minutes {
-      day: min(minutes.day, earned.day - given.day),
-      night: min(minutes.night, earned.night - given.night),
+      day: min(minutes.day, left_for_day - given.day),
+      night: min(minutes.night, cap - given.night),
     }
 
     given = given.plus(share)
     shares.push(share)
   }
 
+  proof dates_add_up(given_by_date, driven, entries, cap)
   shares
+}
+
+// Once every entry has had its share, each date has given out all that it earns.
+proof fn dates_add_up(
+  given: Map<Date, Minutes>,
+  driven: Map<Date, Minutes>,
+  entries: [Entry],
+  cap: DailyCap,
+) {
+  require given.keys() == cosigned_dates(entries)
+  require every date: Date { has_driven(driven, entries, date) }
+  require every date: Date {
+    has_given(given, entries, date, cap, night_driven(entries, date))
+  }
+
+  claim given.values().sum(each => each.night) == night_earned(entries, cap) by {
+    prove given.values().sum(each => each.night)
+      == given.keys().sum(date => night_given(given, date))
+    sum_same(
+      given.keys(),
+      date => night_given(given, date),
+      date => min(night_driven(entries, date), cap),
+    )
+  }
+
+  claim given.values().sum(each => each.day + each.night) == all_earned(entries, cap) by {
+    prove given.values().sum(each => each.day + each.night)
+      == given.keys().sum(date => all_given(given, date))
+    prove every date: Date {
+      all_given(given, date) == min(all_driven(entries, date), cap)
+    } by {
+      prove has_driven(driven, entries, date)
+      prove has_given(given, entries, date, cap, night_driven(entries, date))
+    }
+
+    sum_same(
+      given.keys(),
+      date => all_given(given, date),
+      date => min(all_driven(entries, date), cap),
+    )
+  }
 }
 
 // Whatever the dates and the cap, nobody earns more night than they drove in cosigned lessons. So
@@ -249,3 +322,30 @@ spec fn has_driven(driven: Map<Date, Minutes>, entries: [Entry], date: Date) -> 
     and minutes.day + minutes.night == all_driven(entries, date)
     and driven.has(date) == entries.any(entry => counts_on(entry, date))
 }
+
+spec fn is_within(share: Minutes, entry: Entry) -> Bool {
+  share.night <= cosigned_night(entry)
+    and share.day
+      <= if is_signed_by_both(entry) { minutes_of(entry).size - cosigned_night(entry) } else { 0 }
+}
+
+// A date's earlier entries get all that they drove, until its credit runs out. `all_night` is the
+// night that was driven on the whole date.
+spec fn has_given(
+  given: Map<Date, Minutes>,
+  earlier: [Entry],
+  date: Date,
+  cap: Int,
+  all_night: Int,
+) -> Bool {
+  (minutes, night) = (given.get(date) else Minutes {}, night_driven(earlier, date))
+  minutes.night == min(night, cap)
+    and minutes.day == min(all_driven(earlier, date) - night, cap - min(all_night, cap))
+}
+
+spec fn all_given(given: Map<Date, Minutes>, date: Date) -> Int {
+  minutes = given.get(date) else return 0
+  minutes.day + minutes.night
+}
+
+spec fn night_given(given: Map<Date, Minutes>, date: Date) -> Int { given.get(date)?.night else 0 }
