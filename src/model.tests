@@ -4,6 +4,7 @@ import json
 import keys
 import time
 import server/scenarios
+import ./denver
 import ./school { Person, add_instructor, add_learner, admin, with_server }
 
 with scenarios
@@ -81,6 +82,9 @@ type Action =
   | admin_voids_oldest
   | set_cap(Cap)
   | move_sun(Place, Day, Sky)
+  | certify(Which)
+  | withdraw(Which)
+  | mark_corrections(Bool)
 
 data Lesson { id: Int, booking: Booking, has_instructor: Bool = false, has_learner: Bool = false }
 
@@ -90,11 +94,15 @@ fn Lesson.is_cosigned(self) -> Bool { @has_instructor and @has_learner }
 fn Booking.start(self) -> Int { (16 + @hour) * 60 }
 fn Booking.has(self, minute: Int) -> Bool { @start() <= minute < @start() + @length }
 
+data Certificate { id: Int, cap: Int, lesson_ids: List<Int> }
+
 data Model {
   season: Season,
   lessons: List<Lesson> = [],  // Those that aren't void.
   cap: Int = 120,
   skies: Map<(Place, Int), Sky> = Map(),
+  certificates: Map<Which, Certificate> = Map(),  // Each learner's valid one.
+  marks_corrections: Bool = false,
 }
 
 fn Model.clashes(self, new: Booking) -> Bool {
@@ -112,13 +120,15 @@ fn range_of(booking: Booking) -> List<Int> {
 data Tally { driven_day: Int = 0, driven_night: Int = 0, day: Int = 0, night: Int = 0 }
 
 // Returns a tally for each day. It hands out a date's allowance a minute at a time, to the night
-// and then to the day.
-fn Model.tallies(self, learner: Which) -> List<Tally> {
+// and then to the day. `only` has the ids of the lessons to count, if that isn't all of them.
+fn Model.tallies(self, learner: Which, only: List<Int>? = none) -> List<Tally> {
+  cap = @certificates.get(learner)?.cap else @cap
   var tallies = List.filled(day_count, Tally {})
   for wants_night in [true, false] {
     for lesson in @lessons {
       booking = lesson.booking
       if booking.learner != learner or not lesson.is_cosigned() { continue }
+      if only is some(ids) and not ids.has(lesson.id) { continue }
 
       for minute in range_of(booking) {
         local = minute + booking.place.offset(@season, minute)
@@ -127,13 +137,29 @@ fn Model.tallies(self, learner: Which) -> List<Tally> {
 
         edit tally = tallies[local / 1440]
         if is_night { tally.driven_night += 1 } else { tally.driven_day += 1 }
-        if tally.day + tally.night == @cap { continue }
+        if tally.day + tally.night == cap { continue }
         if is_night { tally.night += 1 } else { tally.day += 1 }
       }
     }
   }
 
   tallies
+}
+
+fn is_enough(tallies: [Tally]) -> Bool {
+  tallies.sum(tally => tally.night) >= 60 and tallies.sum(tally => tally.day + tally.night) >= 180
+}
+
+// Takes on a correction, and returns true, unless the school has to refuse it.
+fn Model.accept(edit self, take corrected: Model) -> Bool {
+  for learner, certificate in @certificates {
+    if is_enough(corrected.tallies(learner, certificate.lesson_ids)) { continue }
+    if not @marks_corrections { return false }
+    _ = corrected.certificates.swap_remove(learner)
+  }
+
+  self = corrected
+  true
 }
 
 // The `dates` that a learner with these tallies should be shown.
@@ -219,7 +245,9 @@ fn World.act(edit self, action: Action) {
       if not is_cosigned { _ = @model.lessons.pop() }
     }
     :admin_voids_oldest => if not @model.lessons.is_empty() {
-      expect school.void(admin(), @model.lessons.remove(0).id).status() == 200
+      var corrected = copy @model
+      id = corrected.lessons.remove(0).id
+      @correct("/lessons/{id}/void", `"reason":"Wrong time"`, corrected, 200)
     }
     :set_cap(cap) => {
       expect school.set_requirements(3, 1, cap).status() == 200
@@ -229,14 +257,47 @@ fn World.act(edit self, action: Action) {
       (sunrise, sunset) = sky.times()
       date = @model.season.date(day)
       polar = sky is not :usual(_)
-      reply = school.supply_sun(@places[Int(place)], [date], clock(sunrise), clock(sunset), polar)
-      expect reply.status() == 204
-      @model.skies[(place, day)] = sky
+      entry = school.SunEntry { date, sunrise: clock(sunrise), sunset: clock(sunset), polar }
+      var corrected = copy @model
+      corrected.skies[(place, day)] = sky
+      path = "/locations/{@places[Int(place)]}/sun-times"
+      @correct(path, "\"days\":[{json.encode(entry)}]", corrected, 204)
     }
+    :certify(which) => @certify(which)
+    :withdraw(which) => if @model.certificates.swap_remove(which) is some(certificate) {
+      expect admin().post("/certificates/{certificate.id}/withdraw", `{"reason":"x"}`).status()
+        == 200
+    }
+    :mark_corrections(marks) => @model.marks_corrections = marks
+  }
+}
+
+// `success` is the status that it gets if it goes through.
+fn World.correct(edit self, path: Str, field: Str, take corrected: Model, success: Int) {
+  reply = admin().post(path, "\{{field},\"withdraw_certificates\":{@model.marks_corrections}}")
+  is_accepted = @model.accept(corrected)
+  expect reply.status() == if is_accepted { success } else { 409 }
+}
+
+fn World.certify(edit self, which: Which) {
+  reply = admin().post("/learners/{@learners[which].id}/certificates", "")
+  if @model.certificates.has(which) {
+    expect reply.text_at("code") == "already_certified"
+  } else if not is_enough(@model.tallies(which)) {
+    expect reply.text_at("code") == "not_complete"
+  } else {
+    own = @model.lessons.filter(lesson => lesson.booking.learner == which and lesson.is_cosigned())
+    lesson_ids = own.sorted_by(lesson => lesson.booking.start()).map(lesson => lesson.id)
+    expect denver.lesson_ids(reply) == lesson_ids
+    @model.certificates[which] = Certificate { id: reply.int_at("id"), cap: @model.cap, lesson_ids }
   }
 }
 
 fn World.compare(self) {
+  valid = admin().get("/certificates?status=valid")
+  expect Set.of(List.filled_by(valid.int_at("items.size"), i => valid.int_at("items.{i}.id")))
+    == Set.of(@model.certificates.values().map(certificate => certificate.id))
+
   report = admin().get("/reports/night-shortfall")
   var line = 0
   for which, learner in @learners {
@@ -299,4 +360,29 @@ test "the server agrees with the model on lessons that fill two days" {
     :set_cap(20),
   ]
   compare_after_each(season, lessons + changes)
+}
+
+test "the server agrees with the model on corrections to certificates that span two places" {
+  set_time_limit(5m)
+  lessons = List.filled_by(8, i => Action.record_and_cosign(Booking {
+    instructor: 0,
+    learner: i % 2,
+    place: if i % 4 < 2 { :denver } else { :havana },
+    hour: 6 * i,
+    length: 100,
+  }))
+
+  var actions = copy lessons[..6]
+  actions.append([:certify(0), :certify(1), :set_cap(20), :mark_corrections(each(false, true))])
+  actions.extend(lessons[6..])
+  for day in 0..day_count {
+    actions.append([
+      :move_sun(:havana, day, :up),
+      :move_sun(:denver, day, :up),
+      :admin_voids_oldest,
+    ])
+  }
+
+  actions.append([:withdraw(0), :certify(0), :certify(1)])
+  compare_after_each(:autumn, actions)
 }
