@@ -42,6 +42,23 @@ In another shell with the same `ADMIN_TOKEN`, this takes an empty school to its 
     api $ANN GET /learners/3/hours    # 36 day minutes and 54 night minutes
     api $ADMIN_TOKEN GET /reports/night-shortfall
 
+## Certificates
+An administrator can issue a certificate to a learner whose hours are complete. It keeps their hours, requirements and cosigned lessons as they were then, and has a code for a licensing office to check. This goes on from above, with requirements that Ann has met:
+
+    api $ADMIN_TOKEN PUT /requirements '{"total_hours":1,"night_hours":0,"daily_cap_minutes":120}'
+    CODE=$(api $ADMIN_TOKEN POST /learners/3/certificates | grep -o '"code":"[^"]*' | cut -d'"' -f4)
+    curl -s 127.0.0.1:8080/verify/$CODE
+
+The office needs no token. It's told only `learner_name`, `issued_at`, `requirements`, `status` and `withdrawn_at`.
+
+**`valid` promises an office** that the school hasn't withdrawn the certificate, and that it's *backed* right now: its own lessons, less any since voided, meet the requirements shown, under the cap shown and the school's current sun times. It doesn't promise that those are the office's requirements or the school's latest, that every lesson and minute on the certificate still stands, or that whoever has the code is the learner.
+
+- While it's valid, its learner's hours and the night report use its requirements and cap. Later lessons earn hours, but don't join it or back it.
+- A void or a request for sun times that would leave a valid certificate unbacked gets 409 `breaks_certificate`, and nothing is saved. With `"withdraw_certificates":true` beside `reason` or `days`, it goes through, and exactly those certificates are withdrawn.
+- A withdrawal is final, and the certificate stays on record. Its learner is under the school's requirements again, and may be issued a new one.
+
+When you upgrade, stop every older copy before you issue the first certificate, since those don't check corrections. They won't start again on the upgraded database.
+
 ## Tokens
 Only the current `ADMIN_TOKEN` signs in as account 1. To replace it, change that setting and restart every copy.
 
@@ -63,6 +80,10 @@ Only the current `ADMIN_TOKEN` signs in as account 1. To replace it, change that
 | `POST /lessons/:id/void` | See above | Voids it, given `{"reason":"…"}` |
 | `GET /learners/:id/hours` | That learner, or an administrator | The minutes credited and lacking, and what was driven and credited on each date |
 | `GET /reports/night-shortfall` | Administrator | The learners who lack night hours, each with their instructors |
+| `POST /learners/:id/certificates` | Administrator | Issues a certificate, or gets 409 with the code `already_certified` or `not_complete` |
+| `GET /certificates?learner_id=&status=`, `GET /certificates/:id` | Its learner, or an administrator | Shows certificates, newest first. The list leaves out `hours` and `lessons`. A status is `valid` or `withdrawn` |
+| `POST /certificates/:id/withdraw` | Administrator | Withdraws it, given `{"reason":"…"}`, or gets 409 with the code `withdrawn` |
+| `GET /verify/:code` | Anyone | Checks a certificate by its code, in capitals or small letters |
 | `GET /healthz` | Anyone | Says whether the server is ready. It doesn't check the database |
 
 A list comes as `{"items":[…],"next":"…"}`. Pass `next` as `?after=` for the following page, and `?limit=` for a shorter one. An error comes as `{"error":"…"}`, often with a `code` or a `field`. A write that's sent again within a day with the same `Idempotency-Key` header is only done once, except that each request for a token gets a new one.
@@ -76,6 +97,11 @@ A list comes as `{"items":[…],"next":"…"}`. Pass `next` as `?after=` for the
 - Only one route can write sun times. Each date that it passes to its insert is ordinary or marked polar, and has the times that were given.
 - The check on supplied dates passes exactly if none is repeated, and each is ordinary, or is marked and doesn't look swapped. So without the mark, no sunset gets in as the 12-hour clock shows it, and no date on which the hour after noon is night.
 - The totals in a learner's hours are the sums of those dates, and they're complete exactly when they meet both requirements.
+- Hours and the report use the requirements and cap of a valid certificate that was found, and otherwise the school's.
+- Nobody is issued a certificate while they're short of its requirements.
+- The credit that's shared among a learner's lessons adds up to their day and night hours, and no lesson gets more of either than was driven in it.
+- The check of one certificate's backing passes exactly if those of its own lessons that are still cosigned meet its requirements under its cap.
+- A request for sun times only succeeds after a search for unbacked certificates. If that search, or a void's, finds any, the correction fails unless it's marked, and then exactly those are passed on to be withdrawn.
 - Of the learners that the night report reads, a page has the first who lack night hours, and nobody else. If there are more, the next page starts just after its last. Each read starts where the one before ended, and the report doesn't end until a read finds nobody.
 - The check on a new lesson's times passes exactly those that are over, start and end on whole minutes, last from a minute to 24 hours, and aren't before 1970. If it refuses, its reason is true.
 - A new lesson's *stretches*, its parts on each local date, have every minute from its start to its end once, at the date and time that the given zone's clocks showed. That holds across midnight and any change of the clocks, from 1970 to 9998.
@@ -85,6 +111,7 @@ The proofs don't see what a SQL statement does or how a reply is written as JSON
 **Enforced by the database** on every write, and tested:
 - Nobody is in two lessons at once.
 - Account 1 has no stored token.
+- No learner has two valid certificates, and only an administrator issues or withdraws one. None is removed or changed, except to be withdrawn, once.
 - Only a lesson's two people have signatures on it, none is changed or removed, and none is added to a void lesson.
 - Only an administrator voids a cosigned lesson, and nobody restores one.
 - A lesson's people, place and times never change, and nor does an account's role or a location's zone.
@@ -94,6 +121,8 @@ The proofs don't see what a SQL statement does or how a reply is written as JSON
 **Only tested:**
 - Finding the right learners, lessons, signatures, sun times, requirements and zone to give the proved code, and saving the stretches that it returns.
 - The list of dates in a learner's hours, and the minutes and instructors beside each learner in the report, as the routes send them.
+- That every valid certificate stays backed, even when requests arrive together. That rests on each correction finding all that it breaks, and on serializable transactions. The database doesn't check it, so a write from outside the server could break one.
+- That a date's credit goes to the minutes that were driven first, what a certificate saves and shows, and that an office is told only its five fields.
 - Which error refused sun times get, and that none of them is saved.
 - That only `ADMIN_TOKEN` and the stored tokens sign in.
 - Who may see or do what. The tests try every route as an outsider, and check that its reply is the same with and without someone else's lesson. Recording a lesson is the exception, as NOTES.md says.
@@ -102,3 +131,5 @@ The proofs don't see what a SQL statement does or how a reply is written as JSON
 The tests also compare each date's credit with a minute-by-minute model, in zones on both sides of UTC, across changes of the clocks and under a polar sun. They crash the server during a write, and race two real copies.
 
 Credit is worked out on each read, so the report's time grows with the lessons that it has to pass over. A page that passed over 10,000 learners with 100 lessons each took 6 seconds and one that passed over 35,000 took 20. The report reads on until its page is full, and a request may take 30 seconds, so it would run out of time behind some 50,000 learners who are done.
+
+A request for sun times checks the valid certificate of each learner who has a lesson there on one of its dates. A year's dates took about a second for 1,000 certificates of 40 lessons each.
