@@ -102,6 +102,7 @@ fn shortfalls_in(logbooks: [Logbook], required: Requirements) -> List<Shortfall>
 
   var found = List<Shortfall>()
   for at, logbook in logbooks {
+    // So far it has exactly those of the earlier learners who lack night hours.
     invariant found.map(each => each.learner) == lacking_night(logbooks[..at], required)
 
     own = logbook.certified else required
