@@ -87,9 +87,32 @@ def long_certificate():
     succeed(ADMIN, "POST", f"/certificates/{issued['id']}/withdraw", {"reason": "é" * 1000})
 
 
+def races():
+    """Each learner has four hours at night, which is one more than they need."""
+    starts = "select timestamp '2026-01-01 20:00' + n * interval '1 day' from generate_series(0, 3) n"
+
+    def void(lesson, copy=0):
+        return call(ADMIN, "POST", f"/lessons/{lesson['id']}/void", {"reason": "Wrong time"}, copy=copy)
+
+    with ThreadPoolExecutor(2) as pool:
+        for number, learner in enumerate(add_learners(3_000_000, 60, starts, 60)):
+            lessons = succeed(ADMIN, "GET", f"/lessons?learner_id={learner}")["items"]
+            if number % 2:
+                assert certify(learner)[0] == 201
+                rival = pool.submit(void, lessons[0])
+                allowed = [(200, 409), (409, 200)]
+            else:
+                assert void(lessons[0])[0] == 200
+                rival = pool.submit(certify, learner)
+                allowed = [(201, 409), (409, 200)]
+            voided = pool.submit(void, lessons[1], copy=1)
+            assert (rival.result()[0], voided.result()[0]) in allowed, (rival.result(), voided.result())
+
+
 with servers(copies=2):
     succeed(ADMIN, "PUT", "/requirements", {"total_hours": 3, "night_hours": 1, "daily_cap_minutes": 120})
     succeed(ADMIN, "POST", "/locations", {"name": "Denver", "time_zone": "America/Denver"})
     assert supply_year("17:00")[0] == 204
     thousand_certificates()
     long_certificate()
+    races()
