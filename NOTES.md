@@ -1,7 +1,7 @@
 # Notes
 
 ## Open questions
-None.
+- **Should a corrected name reach a certificate that's already issued?** Here it doesn't, by rule 13: the certificate keeps its names, and an office is told the learner's name as it was issued. To put one right, an administrator withdraws it and issues another. That one has to meet the school's current requirements, so if they've risen, the learner may be unable to get a certificate in their new name.
 
 ## Rules that must always hold
 1. Nobody is in two lessons at once, even if both are entered at the same moment.
@@ -17,10 +17,15 @@ None.
 11. Every valid certificate is backed: its own lessons, less those now void, meet its own requirements, under its own cap and the current sun times. That holds even when requests arrive together.
 12. No learner has two valid certificates, even when requests arrive together.
 13. Nothing on a certificate changes after it's issued, except that it may be withdrawn, once.
-14. A caller with no token learns nothing about a learner without a certificate's code, and with it only the learner's name, the time of issue, the requirements, the status and the time of withdrawal.
+14. A caller with no token learns nothing about a learner without a certificate's code, and with it only the learner's name as it was issued, the time of issue, the requirements, the status and the time of withdrawal.
+15. Correcting a name never costs anyone a lesson, a signature, a minute of credit or their token.
+16. Only an administrator changes a name.
+17. No two locations have the same name, even when requests arrive together.
 
 ## Other rules
-- An account has one role for good, and a location one time zone. Neither can be renamed or deleted.
+- An account has one role for good, and a location one time zone. Neither can be deleted.
+- Any account's name can be corrected, including account 1's and one whose token is revoked. Earlier names aren't listed, and a location's old name is free at once.
+- Two people may share a name. Locations' names are compared exactly, so "Denver" and "denver" are different.
 - Revoking a token leaves its owner's signatures, so the other person can still cosign a pending lesson.
 - A lesson is refused until each of its dates has sun times, so that night is never guessed.
 - A lesson is recorded once it's over. It starts and ends on whole minutes, lasts at most 24 hours, and isn't before 1970.
