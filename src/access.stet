@@ -206,12 +206,12 @@ pub fn certificates_for_admin(user: User) -> sql.Writable<Certificates, sql.Ever
   Certificates.rows()
 }
 
-// This is all that a caller with no token can reach.
+// This is all that a caller with no token can reach. The name is the certificate's own, since the
+// account's may have been corrected after it was issued.
 pub fn certificate_with_code(code: Str) -> sql.Rows<Verification> {
   """
-    select account.name as learner_name, issued_at, total_hours, night_hours, daily_cap_minutes,
-      status, withdrawn_at
-    from {Certificates.rows()} join {Accounts.rows()} on account.id = learner_id
-    where code = {code}
+    select hours -> 'learner' ->> 'name' as learner_name, issued_at,
+      total_hours, night_hours, daily_cap_minutes, status, withdrawn_at
+    from {Certificates.rows()} where code = {code}
     """
 }

@@ -1,5 +1,8 @@
+import json
 import keys
+import server/db
 import server/scenarios { Reply, anonymous, fill_in_path, served_routes }
+import server/test_db
 import ./denver { certify, verify }
 import ./school { add_learner, admin, set_requirements, with_server }
 
@@ -67,6 +70,30 @@ test "an office needs only the code, in capitals or small letters, and is told f
       "%C3%A9",
     ]
     for wrong in wrong_codes { expect anonymous().get("/verify/{wrong}").status() == 404 }
+  })
+}
+
+test "an office is told the name on the certificate, whatever its characters" {
+  with_server(() => {
+    _ = set_requirements(0, 0, 60)
+    names: List<Text> = [`Ann "Nan" O'Neil`, `\u0000 \`, " Zoë\t李\n🚗 ", "null", "é".repeat(200)]
+    for name in names {
+      id = admin()
+        .post("/accounts", json.object().put("name", name).put("role", "learner").finish())
+        .int_at("id")
+      expect verify(admin().post("/learners/{id}/certificates", "")).text_at("learner_name") == name
+    }
+  })
+}
+
+test "an office is told the name that was certified, and not the account's" {
+  with_server(() => {
+    issued = certify(denver.open().ann)
+    with db.Pool = db.new_pool(), db.Db = test_db.of_scene() {
+      _ = db.execute(db.unchecked("update account set name = 'Eve'"))
+    }
+
+    expect verify(issued).text_at("learner_name") == "Ann"
   })
 }
 
