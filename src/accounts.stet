@@ -15,6 +15,7 @@ pub fn add_routes(edit router: http.Router<Text>) {
   router.read("GET /me", show_own_account)
   router.read("GET /accounts", list_accounts)
   router.change("POST /accounts", add_account)
+  router.change("PATCH /accounts/:id", rename_account)
 
   // A token is never stored, so a retry can't be sent the same one. It gets a new one.
   router.change("POST /accounts/:id/token", replace_token, key: :ignored)
@@ -45,6 +46,17 @@ fn add_account(admin: Admin, edit tx: Tx, new: NewAccount) -> Created<Account> {
     insert into {access.accounts_for_admin(admin)} (name, role) values ({new.name}, {new.role})
     returning *
     """)))
+}
+
+pub data NewName is Json { name: Name }
+
+// Everything but a certificate reads the name from this row, so nothing else has to change.
+fn rename_account(admin: Admin, edit tx: Tx, id: Int, new: NewName) -> Account {
+  error.found(
+    tx.execute_one<Account>(
+      "update {access.accounts_for_admin(admin)} set name = {new.name} where id = {id} returning *"
+    )
+  )
 }
 
 // The account's last token stops working.

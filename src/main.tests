@@ -53,7 +53,7 @@ fn set_up_pair(name: Str) -> Customer {
     people: both,
     staff: [admin()],
     staff_only: [
-      "POST DELETE /accounts/*",
+      "POST PATCH DELETE /accounts/*",
       "POST /locations/*",
       "PUT /requirements",
       "/reports/*",

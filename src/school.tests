@@ -40,6 +40,11 @@ pub fn add_location(name: Str, time_zone: Str) -> Int {
   admin().post("/locations", body).int_at("id")
 }
 
+// `path` is an account's or a location's.
+pub fn rename(client: TestClient, path: Str, name: Str) -> Reply {
+  client.patch(path, json.object().put("name", name).finish())
+}
+
 // A `polar` of none is left out of the request.
 pub data SunEntry { date: Text, sunrise: Text, sunset: Text, polar: Bool? = none }
 pub SunEntry is json.Json

@@ -1,0 +1,174 @@
+// Tests of correcting a name.
+import keys
+import tasks
+import server/scenarios { anonymous, kill, start }
+import ./denver { certify, hours_of, local, minutes_of, read_again, verify }
+import ./school {
+  Person, add_admin, add_instructor, add_learner, add_location, admin, cosign, record, rename, sign,
+  with_server,
+}
+
+with scenarios
+with Keys, keys.KeyChecks = school.fake_keys()
+
+data Misspelled { anne: Person, ivy: Person, denvr: Int, boulder: Int, pending: Int }
+
+// The school requires 3 hours, 1 at night. Anne has one cosigned lesson, and one that only Ivy has
+// signed.
+fn Misspelled.new() -> Misspelled {
+  (anne, ivy) = (add_learner("Anne Smyth"), add_instructor("Ivy Lee"))
+  denvr = add_location("Denvr", "America/Denver")
+  boulder = add_location("Boulder", "America/Denver")
+  _ = school.supply_sun(denvr, ["2026-12-01", "2026-12-02"], "07:00", "17:00")
+  _ = school.set_requirements(3, 1, 120)
+
+  _ = cosign(ivy, anne, denvr, local("01T16:00"), local("01T17:30"))
+  pending = record(ivy, anne, denvr, local("02T10:00"), local("02T11:00")).int_at("id")
+  _ = sign(ivy, pending)
+  Misspelled { anne, ivy, denvr, boulder, pending }
+}
+
+fn account(person: Person) -> Text { "/accounts/{person.id}" }
+
+fn accounts_and_locations() -> Text {
+  admin().get("/accounts").body + admin().get("/locations").body
+}
+
+test "a learner's new name shows at once, and she keeps her token and her hours" {
+  with_server(() => {
+    town = Misspelled()
+    renamed = rename(admin(), account(town.anne), "Ann Smith")
+    expect renamed.status() == 200
+    expect renamed.body == `{"id":2,"name":"Ann Smith","role":"learner"}`
+
+    expect town.anne.client.get("/me").body == renamed.body
+    expect town.ivy.client.get("/accounts").json_at("items.0") == renamed.body
+    expect hours_of(town.anne).text_at("learner.name") == "Ann Smith"
+    expect minutes_of(town.anne) == "60/30"
+
+    report = admin().get("/reports/night-shortfall")
+    expect report.text_at("items.0.learner.name") == "Ann Smith"
+    expect report.int_at("items.0.night_minutes_lacking") == 30
+  })
+}
+
+test "an instructor's new name covers her earlier lessons, and her signatures stand" {
+  with_server(() => {
+    town = Misspelled()
+    lessons = admin().get("/lessons").body
+    expect rename(admin(), account(town.ivy), "Ivy Núñez-Lee").status() == 200
+
+    report = admin().get("/reports/night-shortfall")
+    expect report.int_at("items.0.instructors.size") == 1
+    expect report.text_at("items.0.instructors.0.name") == "Ivy Núñez-Lee"
+    expect report.int_at("items.0.instructors.0.cosigned_lessons") == 1
+    expect report.int_at("items.0.instructors.0.pending_lessons") == 1
+    expect admin().get("/lessons").body == lessons
+
+    expect sign(town.anne, town.pending).text_at("status") == "cosigned"
+    expect minutes_of(town.anne) == "120/30"
+  })
+}
+
+test "any administrator corrects a name again and again, and the same name changes nothing" {
+  with_server(() => {
+    (town, meg) = (Misspelled(), add_admin("Meg"))
+    earlier = accounts_and_locations()
+    names: List<Str> = ["Anne Smyth", "Ann", "Ann", "Ivy Lee", "Anne Smyth"]
+    for name in names {
+      expect rename(meg.client, account(town.anne), name).text_at("name") == name
+      expect town.anne.client.get("/me").text_at("name") == name
+    }
+
+    expect accounts_and_locations() == earlier
+  })
+}
+
+test "only an administrator corrects a name, and only one that exists" {
+  with_server(() => {
+    town = Misspelled()
+    earlier = accounts_and_locations()
+    for path in [account(town.anne), account(town.ivy)] {
+      expect rename(town.anne.client, path, "Eve").status() == 403
+      expect rename(town.ivy.client, path, "Eve").status() == 403
+      expect rename(anonymous(), path, "Eve").status() == 401
+    }
+
+    expect rename(admin(), "/accounts/999", "Boulder").status() == 404
+    expect accounts_and_locations() == earlier
+  })
+}
+
+test "a correction has a name within the limits of a new one, and nothing else" {
+  with_server(() => {
+    town = Misspelled()
+    earlier = accounts_and_locations()
+    (path, other_field) = (account(town.anne), `"role":"admin"`)
+    bodies: List<Text> = [`{}`, `{"name":null}`, `{"name":7}`, "\{\"name\":\"Good\",{other_field}}"]
+    for body in bodies { expect admin().patch(path, body).status() == 400 }
+
+    names: List<Text> = ["", "   ", "a".repeat(201), "a\0b"]
+    for name in names { expect rename(admin(), path, name).status() == 400 }
+    expect accounts_and_locations() == earlier
+
+    expect rename(admin(), path, "é".repeat(200)).text_at("name") == "é".repeat(200)
+  })
+}
+
+test "account 1 keeps its new name after a restart" {
+  with_server(() => {
+    expect rename(admin(), "/accounts/1", "Front desk").status() == 200
+    renamed: Str = `{"id":1,"name":"Front desk","role":"admin"}`
+    expect admin().get("/me").body == renamed
+
+    kill()
+    start([])
+    expect admin().get("/me").body == renamed
+  })
+}
+
+test "someone whose token is revoked can take a name that's in use, and stays signed out" {
+  with_server(() => {
+    ivy = Misspelled().ivy
+    expect admin().delete("{account(ivy)}/token").status() == 204
+    expect rename(admin(), account(ivy), "Anne Smyth").text_at("name") == "Anne Smyth"
+    expect ivy.client.get("/me").status() == 401
+  })
+}
+
+test "a certificate keeps the names that it was issued with, and the next one has the new names" {
+  with_server(() => {
+    town = denver.open()
+    issued = certify(town.ann)
+    checked = verify(issued).body
+    expect rename(admin(), account(town.ann), "Ann Smith").status() == 200
+    expect rename(admin(), account(town.ivy), "Ivy Lee").status() == 200
+    expect hours_of(town.ann).text_at("learner.name") == "Ann Smith"
+    expect read_again(issued).body == issued.body and verify(issued).body == checked
+
+    _ = denver.withdraw(admin(), issued)
+    next = certify(town.ann)
+    expect next.text_at("hours.learner.name") == "Ann Smith"
+    expect next.text_at("lessons.0.instructor.name") == "Ivy Lee"
+    expect verify(next).text_at("learner_name") == "Ann Smith"
+    expect verify(issued).text_at("learner_name") == "Ann"
+  })
+}
+
+test "a correction undoes no signature or revocation that arrives with it" {
+  set_time_limit(5m)
+  with_server(() => {
+    town = Misspelled()
+    statuses = simulate(only: [], () => tasks.map_index(4, i => match i {
+      0 => rename(admin(), account(town.anne), "Ann Smith").status()
+      1 => sign(town.anne, town.pending).status()
+      2 => rename(admin(), account(town.ivy), "Ivy Núñez-Lee").status()
+      else => admin().delete("{account(town.ivy)}/token").status()
+    }))
+
+    expect statuses == [200, 200, 200, 204]
+    expect minutes_of(town.anne) == "120/30"
+    expect town.ivy.client.get("/me").status() == 401
+    expect admin().get("/accounts").text_at("items.2.name") == "Ivy Núñez-Lee"
+  })
+}
