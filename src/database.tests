@@ -191,6 +191,13 @@ test "the database keeps a location's zone, an account's role and the sun times 
   })
 }
 
+test "the database refuses two locations with the same name" {
+  with_server(() => {
+    _ = (add_town(), add_town("City"))
+    expect refusal_of("update location set name = 'Town'").contains("location_name_key")
+  })
+}
+
 // Overlapping lessons are refused by role, so nobody may be in a lesson in the other role.
 test "the database refuses an overlap, and a learner who teaches" {
   with_server(() => {

@@ -10,7 +10,7 @@ import server/owned
 import server/row_ids { Id }
 import server/verbs { Verbs }
 import ./access { Admin, Locations, User }
-import ./accounts { Name }
+import ./accounts { Name, NewName }
 import ./backing
 import ./clock_time { ClockTime }
 import ./sun { Sun }
@@ -18,6 +18,7 @@ import ./sun { Sun }
 pub fn add_routes(edit router: http.Router<Text>) {
   router.read("GET /locations", list_locations)
   router.change("POST /locations", add_location)
+  router.change("PATCH /locations/:id", rename_location)
   router.query("GET /locations/:id/sun-times", list_sun_times)
   router.change("POST /locations/:id/sun-times", supply_sun_times)
 }
@@ -37,7 +38,22 @@ fn add_location(admin: Admin, edit tx: Tx, new: NewLocation) -> Created<Location
     values ({new.name}, {new.time_zone})
     on conflict (name) do nothing returning *
     """)
-  Created(added else fail error.conflict("Another location has that name.", code: "name_taken"))
+  Created(added else fail name_taken())
+}
+
+// The unique index decides, since a search wouldn't see a location that's being added just now.
+fn rename_location(admin: Admin, edit tx: Tx, id: Int, new: NewName) -> Location {
+  renamed = tx.execute_one<Location>("""
+    update {access.locations_for_admin(admin)} set name = {new.name} where id = {id} returning *
+    """) catch error.Error { cause: :duplicate("location_name_key"), .. } {
+    fail name_taken()
+  }
+
+  error.found(renamed)
+}
+
+fn name_taken() -> error.Error {
+  error.conflict("Another location has that name.", code: "name_taken")
 }
 
 data SunTime is Json, Row { date: Date, sunrise: ClockTime, sunset: ClockTime }

@@ -54,7 +54,7 @@ fn set_up_pair(name: Str) -> Customer {
     staff: [admin()],
     staff_only: [
       "POST PATCH DELETE /accounts/*",
-      "POST /locations/*",
+      "POST PATCH /locations/*",
       "PUT /requirements",
       "/reports/*",
       "POST /learners/*",
@@ -64,6 +64,7 @@ fn set_up_pair(name: Str) -> Customer {
     never_sees: [([instructor.client], "select code from certificate")],
     never_changes: [
       (both, "select id, name, role, token_hash::text from account order by id"),
+      (both, "select * from location order by id"),
       (both, "select * from sun_time order by location_id, date"),
       (both, "select * from requirements"),
       (both, "select * from certificate order by id"),

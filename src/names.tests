@@ -2,7 +2,7 @@
 import keys
 import tasks
 import server/scenarios { anonymous, kill, start }
-import ./denver { certify, hours_of, local, minutes_of, read_again, verify }
+import ./denver { certify, hours_of, local, minutes_of, read_again, refusal, verify }
 import ./school {
   Person, add_admin, add_instructor, add_learner, add_location, admin, cosign, record, rename, sign,
   with_server,
@@ -29,6 +29,7 @@ fn Misspelled.new() -> Misspelled {
 }
 
 fn account(person: Person) -> Text { "/accounts/{person.id}" }
+fn location(id: Int) -> Text { "/locations/{id}" }
 
 fn accounts_and_locations() -> Text {
   admin().get("/accounts").body + admin().get("/locations").body
@@ -70,6 +71,30 @@ test "an instructor's new name covers her earlier lessons, and her signatures st
   })
 }
 
+test "a location takes any name but another's, keeps its sun times, and frees its old name" {
+  with_server(() => {
+    town = Misspelled()
+    (path, earlier) = (location(town.denvr), accounts_and_locations())
+    (sun_times, hours) = (admin().get("{path}/sun-times").body, hours_of(town.anne).body)
+    lessons = admin().get("/lessons").body
+    expect refusal(rename(admin(), path, "Boulder")) == "409 name_taken"
+    expect accounts_and_locations() == earlier
+
+    for _ in 0..2 {
+      renamed = rename(admin(), path, "Denver")
+      expect renamed.status() == 200
+      expect renamed.body == `{"id":1,"name":"Denver","time_zone":"America/Denver"}`
+      expect town.ivy.client.get("/locations").json_at("items.0") == renamed.body
+    }
+
+    expect admin().get("{path}/sun-times").body == sun_times
+    expect hours_of(town.anne).body == hours and admin().get("/lessons").body == lessons
+    expect rename(admin(), location(town.boulder), "Denvr").text_at("name") == "Denvr"
+    expect add_location("Boulder", "UTC") > town.boulder
+    expect rename(admin(), location(town.boulder), "denver").status() == 200
+  })
+}
+
 test "any administrator corrects a name again and again, and the same name changes nothing" {
   with_server(() => {
     (town, meg) = (Misspelled(), add_admin("Meg"))
@@ -88,13 +113,14 @@ test "only an administrator corrects a name, and only one that exists" {
   with_server(() => {
     town = Misspelled()
     earlier = accounts_and_locations()
-    for path in [account(town.anne), account(town.ivy)] {
+    for path in [account(town.anne), account(town.ivy), location(town.denvr)] {
       expect rename(town.anne.client, path, "Eve").status() == 403
       expect rename(town.ivy.client, path, "Eve").status() == 403
       expect rename(anonymous(), path, "Eve").status() == 401
     }
 
     expect rename(admin(), "/accounts/999", "Boulder").status() == 404
+    expect rename(admin(), "/locations/999", "Boulder").status() == 404
     expect accounts_and_locations() == earlier
   })
 }
@@ -103,7 +129,10 @@ test "a correction has a name within the limits of a new one, and nothing else" 
   with_server(() => {
     town = Misspelled()
     earlier = accounts_and_locations()
-    (path, other_field) = (account(town.anne), `"role":"admin"`)
+    (path, other_field) = each(
+      (account(town.anne), `"role":"admin"`),
+      (location(town.denvr), `"time_zone":"Europe/London"`),
+    )
     bodies: List<Text> = [`{}`, `{"name":null}`, `{"name":7}`, "\{\"name\":\"Good\",{other_field}}"]
     for body in bodies { expect admin().patch(path, body).status() == 400 }
 
@@ -143,6 +172,7 @@ test "a certificate keeps the names that it was issued with, and the next one ha
     checked = verify(issued).body
     expect rename(admin(), account(town.ann), "Ann Smith").status() == 200
     expect rename(admin(), account(town.ivy), "Ivy Lee").status() == 200
+    expect rename(admin(), location(town.id), "Denver West").status() == 200
     expect hours_of(town.ann).text_at("learner.name") == "Ann Smith"
     expect read_again(issued).body == issued.body and verify(issued).body == checked
 
@@ -150,6 +180,7 @@ test "a certificate keeps the names that it was issued with, and the next one ha
     next = certify(town.ann)
     expect next.text_at("hours.learner.name") == "Ann Smith"
     expect next.text_at("lessons.0.instructor.name") == "Ivy Lee"
+    expect next.text_at("lessons.0.location.name") == "Denver West"
     expect verify(next).text_at("learner_name") == "Ann Smith"
     expect verify(issued).text_at("learner_name") == "Ann"
   })
@@ -170,5 +201,52 @@ test "a correction undoes no signature or revocation that arrives with it" {
     expect minutes_of(town.anne) == "120/30"
     expect town.ivy.client.get("/me").status() == 401
     expect admin().get("/accounts").text_at("items.2.name") == "Ivy Núñez-Lee"
+  })
+}
+
+fn location_names() -> List<Text> {
+  page = admin().get("/locations")
+  List.filled_by(page.int_at("items.size"), i => page.text_at("items.{i}.name"))
+}
+
+test "of two locations that ask for one name together, one gets it and the other keeps its own" {
+  set_time_limit(5m)
+  with_server(() => {
+    town = Misspelled()
+    paths = [location(town.denvr), location(town.boulder)]
+    replies = simulate(only: [], () => tasks.map_index(2, i => rename(admin(), paths[i], "Denver")))
+    winner = if replies[0].status() == 200 { 0 } else { 1 }
+    expect replies[winner].status() == 200 and refusal(replies[1 - winner]) == "409 name_taken"
+    expect location_names() == if winner == 0 { ["Denver", "Boulder"] } else { ["Denvr", "Denver"] }
+  })
+}
+
+test "of a correction and a new location that ask for one name together, one gets it" {
+  set_time_limit(5m)
+  with_server(() => {
+    path = location(Misspelled().denvr)
+    replies = simulate(only: [], () => tasks.map_index(2, i => match i {
+      0 => rename(admin(), path, "Denver")
+      else => admin().post("/locations", `{"name":"Denver","time_zone":"UTC"}`)
+    }))
+
+    if replies[0].status() == 200 {
+      expect refusal(replies[1]) == "409 name_taken" and location_names() == ["Denver", "Boulder"]
+    } else {
+      expect refusal(replies[0]) == "409 name_taken" and replies[1].status() == 201
+      expect location_names() == ["Denvr", "Boulder", "Denver"]
+    }
+  })
+}
+
+test "two locations that ask for each other's names together are both refused" {
+  set_time_limit(5m)
+  with_server(() => {
+    town = Misspelled()
+    (paths, names) = ([location(town.denvr), location(town.boulder)], location_names())
+    replies =
+      simulate(only: [], () => tasks.map_index(2, i => rename(admin(), paths[i], names[1 - i])))
+    expect replies.all(reply => refusal(reply) == "409 name_taken")
+    expect location_names() == names
   })
 }
