@@ -5,7 +5,7 @@ import keys
 import time
 import server/scenarios
 import ./denver
-import ./school { Person, add_instructor, add_learner, admin, with_server }
+import ./school { Person, add_instructor, add_learner, admin, rename, with_server }
 
 with scenarios
 with Keys, keys.KeyChecks = school.fake_keys()
@@ -72,6 +72,9 @@ type Day = Int where 0 <= it < day_count
 type Shift = Int where 0 <= it <= 200
 type Signers = nobody | instructor | learner | both
 
+// There are few new names, so that they often clash, with each other and with a place's first.
+type Word = denver | havana | aspen
+
 data Booking { instructor: Which, learner: Which, place: Place, hour: Hour, length: Length }
 
 type Action =
@@ -85,6 +88,9 @@ type Action =
   | certify(Which)
   | withdraw(Which)
   | mark_corrections(Bool)
+  | rename_learner(Which, Word)
+  | rename_instructor(Which, Word)
+  | rename_place(Place, Word)
 
 data Lesson { id: Int, booking: Booking, has_instructor: Bool = false, has_learner: Bool = false }
 
@@ -94,7 +100,7 @@ fn Lesson.is_cosigned(self) -> Bool { @has_instructor and @has_learner }
 fn Booking.start(self) -> Int { (16 + @hour) * 60 }
 fn Booking.has(self, minute: Int) -> Bool { @start() <= minute < @start() + @length }
 
-data Certificate { id: Int, cap: Int, lesson_ids: List<Int> }
+data Certificate { id: Int, code: Text, learner_name: Text, cap: Int, lesson_ids: List<Int> }
 
 data Model {
   season: Season,
@@ -103,6 +109,9 @@ data Model {
   skies: Map<(Place, Int), Sky> = Map(),
   certificates: Map<Which, Certificate> = Map(),  // Each learner's valid one.
   marks_corrections: Bool = false,
+  learner_names: [Text; 2] = ["Ann", "Bo"],
+  instructor_names: [Text; 2] = ["Ivy", "Jon"],
+  place_names: List<Text> = ["greenwich", "kolkata", "denver", "havana"],
 }
 
 fn Model.clashes(self, new: Booking) -> Bool {
@@ -269,6 +278,24 @@ fn World.act(edit self, action: Action) {
         == 200
     }
     :mark_corrections(marks) => @model.marks_corrections = marks
+    :rename_learner(which, word) => {
+      expect rename(admin(), "/accounts/{@learners[which].id}", word.name).status() == 200
+      @model.learner_names[which] = word.name
+    }
+    :rename_instructor(which, word) => {
+      expect rename(admin(), "/accounts/{@instructors[which].id}", word.name).status() == 200
+      @model.instructor_names[which] = word.name
+    }
+    :rename_place(place, word) => {
+      reply = rename(admin(), "/locations/{@places[Int(place)]}", word.name)
+      if Place.all.any(other => other != place and @model.place_names[Int(other)] == word.name) {
+        expect denver.refusal(reply) == "409 name_taken"
+        return
+      }
+
+      expect reply.status() == 200
+      @model.place_names[Int(place)] = word.name
+    }
   }
 }
 
@@ -289,7 +316,13 @@ fn World.certify(edit self, which: Which) {
     own = @model.lessons.filter(lesson => lesson.booking.learner == which and lesson.is_cosigned())
     lesson_ids = own.sorted_by(lesson => lesson.booking.start()).map(lesson => lesson.id)
     expect denver.lesson_ids(reply) == lesson_ids
-    @model.certificates[which] = Certificate { id: reply.int_at("id"), cap: @model.cap, lesson_ids }
+    @model.certificates[which] = Certificate {
+      id: reply.int_at("id"),
+      code: reply.text_at("code"),
+      learner_name: @model.learner_names[which],
+      cap: @model.cap,
+      lesson_ids,
+    }
   }
 }
 
@@ -298,25 +331,38 @@ fn World.compare(self) {
   expect Set.of(List.filled_by(valid.int_at("items.size"), i => valid.int_at("items.{i}.id")))
     == Set.of(@model.certificates.values().map(certificate => certificate.id))
 
+  for _, certificate in @model.certificates {
+    checked = scenarios.anonymous().get("/verify/{certificate.code}")
+    expect checked.text_at("learner_name") == certificate.learner_name
+  }
+
+  places = admin().get("/locations")
+  for at, name in @model.place_names { expect places.text_at("items.{at}.name") == name }
+
   report = admin().get("/reports/night-shortfall")
   var line = 0
   for which, learner in @learners {
     tallies = @model.tallies(which)
     (day, night) = (tallies.sum(tally => tally.day), tallies.sum(tally => tally.night))
     hours = learner.client.get("/learners/{learner.id}/hours")
+    expect hours.text_at("learner.name") == @model.learner_names[which]
     expect hours.json_at("dates") == dates_json(@model.season, tallies)
     expect (hours.int_at("day_minutes"), hours.int_at("night_minutes")) == (day, night)
     expect hours.json_at("is_complete") == "{night >= 60 and day + night >= 180}"
     if night >= 60 { continue }
 
     expect report.int_at("items.{line}.learner.id") == learner.id
+    expect report.text_at("items.{line}.learner.name") == @model.learner_names[which]
     expect report.int_at("items.{line}.night_minutes_lacking") == 60 - night
     listed = List.filled_by(report.int_at("items.{line}.instructors.size"), i => {
-      report.int_at("items.{line}.instructors.{i}.id")
+      path = "items.{line}.instructors.{i}"
+      (report.int_at("{path}.id"), report.text_at("{path}.name"))
     })
 
     taught = @model.lessons.filter(lesson => lesson.booking.learner == which)
-    expect Set.of(listed) == Set.of(taught.map(each => @instructors[each.booking.instructor].id))
+    teachers = taught.map(each => each.booking.instructor)
+    expect Set.of(listed)
+      == Set.of(teachers.map(at => (@instructors[at].id, @model.instructor_names[at])))
     line += 1
   }
 
@@ -385,4 +431,30 @@ test "the server agrees with the model on corrections to certificates that span 
 
   actions.append([:withdraw(0), :certify(0), :certify(1)])
   compare_after_each(:autumn, actions)
+}
+
+test "the server agrees with the model on names that are corrected before and after a certificate" {
+  set_time_limit(5m)
+  lessons = List.filled_by(3, i => Action.record_and_cosign(Booking {
+    instructor: i % 2,
+    learner: 0,
+    place: :denver,
+    hour: 20 * i,
+    length: if i == 0 { 30 } else { 300 },
+  }))
+
+  compare_after_each(:autumn, [
+    lessons[0],
+    :rename_instructor(0, :aspen),
+    :rename_learner(0, :aspen),
+    :rename_place(:havana, :denver),
+    :rename_place(:denver, :aspen),
+    :rename_place(:havana, :denver),
+    lessons[1],
+    lessons[2],
+    :certify(0),
+    :rename_learner(0, :havana),
+    :withdraw(0),
+    :certify(0),
+  ])
 }
