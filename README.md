@@ -43,7 +43,7 @@ In another shell with the same `ADMIN_TOKEN`, this takes an empty school to its 
     api $ADMIN_TOKEN GET /reports/night-shortfall
 
 ## Certificates
-An administrator can issue a certificate to a learner whose hours are complete. It keeps their hours, requirements and cosigned lessons as they were then, and has a code for a licensing office to check. This goes on from above, with requirements that Ann has met:
+An administrator can issue a certificate to a learner whose hours are complete. It keeps their name, hours, requirements and cosigned lessons as they were then, and has a code for a licensing office to check. This goes on from above, with requirements that Ann has met:
 
     api $ADMIN_TOKEN PUT /requirements '{"total_hours":1,"night_hours":0,"daily_cap_minutes":120}'
     CODE=$(api $ADMIN_TOKEN POST /learners/3/certificates | grep -o '"code":"[^"]*' | cut -d'"' -f4)
@@ -59,6 +59,18 @@ The office needs no token. It's told only `learner_name`, `issued_at`, `requirem
 
 When you upgrade, stop every older copy before you issue the first certificate, since those don't check corrections. They won't start again on the upgraded database.
 
+## Correcting a name
+An administrator can correct the name of any account or location, any number of times:
+
+    api $ADMIN_TOKEN PATCH /accounts/3 '{"name":"Ann Smith"}'
+    api $ADMIN_TOKEN PATCH /locations/1 '{"name":"Denver West"}'
+
+The name has the same limits as a new one, and any other field gets 400. It shows at once, even beside lessons that were signed earlier. Lessons, signatures, hours, sun times and tokens stay as they were.
+
+**A certificate keeps the names that it was issued with,** and an office is told the learner's name from the certificate. For one with the new names, withdraw it and issue another. That has a new code, and has to meet the school's current requirements, so check those before you withdraw.
+
+When you upgrade, stop every older copy before you correct a certified learner's name, and don't go back to one. Those tell an office the account's name.
+
 ## Tokens
 Only the current `ADMIN_TOKEN` signs in as account 1. To replace it, change that setting and restart every copy.
 
@@ -70,10 +82,12 @@ Only the current `ADMIN_TOKEN` signs in as account 1. To replace it, change that
 | `GET /me` | Anyone signed in | Shows the caller's account |
 | `GET /accounts?role=` | Anyone signed in | Lists accounts. Learners see the instructors, and instructors the learners |
 | `POST /accounts` | Administrator | Adds a `learner`, an `instructor` or an `admin` |
+| `PATCH /accounts/:id` | Administrator | Corrects its name, given `{"name":"…"}`, and shows the account |
 | `POST`, `DELETE /accounts/:id/token` | Administrator | Issues a token in place of the last one, or revokes it. For account 1, both get 409 with the code `token_is_setting` |
 | `GET`, `PUT /requirements` | Anyone signed in reads, an administrator writes | The required hours and the daily cap |
 | `GET`, `POST /locations` | The same | The locations |
-| `GET /locations/:id/sun-times?from=&to=`, `POST` | The same | Sunrise and sunset by date. A `POST` adds or replaces the dates that it has, up to about three years' worth, or two and a half if each has `polar` |
+| `PATCH /locations/:id` | Administrator | Corrects its name, given `{"name":"…"}`, and shows the location. Another location's name gets 409 with the code `name_taken` |
+| `GET /locations/:id/sun-times?from=&to=`, `POST` | Anyone signed in reads, an administrator writes | Sunrise and sunset by date. A `POST` adds or replaces the dates that it has, up to about three years' worth, or two and a half if each has `polar` |
 | `POST /lessons` | Instructor | Records a lesson. An overlap gets 409, with the code `instructor_busy` or `learner_busy` |
 | `GET /lessons?status=&learner_id=&instructor_id=`, `GET /lessons/:id` | Its two people, or an administrator | Shows lessons, latest first. A status is `pending`, `cosigned` or `void` |
 | `POST /lessons/:id/sign` | Its two people | Signs it |
@@ -111,6 +125,7 @@ The proofs don't see what a SQL statement does or how a reply is written as JSON
 **Enforced by the database** on every write, and tested:
 - Nobody is in two lessons at once.
 - Account 1 has no stored token.
+- No two locations have the same name.
 - No learner has two valid certificates, and only an administrator issues or withdraws one. None is removed or changed, except to be withdrawn, once.
 - Only a lesson's two people have signatures on it, none is changed or removed, and none is added to a void lesson.
 - Only an administrator voids a cosigned lesson, and nobody restores one.
@@ -123,6 +138,7 @@ The proofs don't see what a SQL statement does or how a reply is written as JSON
 - The list of dates in a learner's hours, and the minutes and instructors beside each learner in the report, as the routes send them.
 - That every valid certificate stays backed, even when requests arrive together. That rests on each correction finding all that it breaks, and on serializable transactions. The database doesn't check it, so a write from outside the server could break one.
 - That a date's credit goes to the minutes that were driven first, what a certificate saves and shows, and that an office is told only its five fields.
+- That only an administrator corrects a name, and that doing so changes no lesson, signature, credit or token, nor what an office is told.
 - Which error refused sun times get, and that none of them is saved.
 - That only `ADMIN_TOKEN` and the stored tokens sign in.
 - Who may see or do what. The tests try every route as an outsider, and check that its reply is the same with and without someone else's lesson. Recording a lesson is the exception, as NOTES.md says.
