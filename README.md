@@ -103,24 +103,32 @@ Only the current `ADMIN_TOKEN` signs in as account 1. To replace it, change that
 A list comes as `{"items":[…],"next":"…"}`. Pass `next` as `?after=` for the following page, and `?limit=` for a shorter one. An error comes as `{"error":"…"}`, often with a `code` or a `field`. A write that's sent again within a day with the same `Idempotency-Key` header is only done once, except that each request for a token gets a new one.
 
 ## What's checked, and how
-**Proved,** for any lessons, sun times and requirements that the code reads from the database:
+**Proved,** for any lessons, sun times and requirements that the code reads from the database.
+
+Of credit:
 - A lesson that lacks a signature, or is void, earns nothing.
 - Each date earns all of its cosigned minutes up to the cap, and no more, with night minutes first.
 - A minute counts as night exactly if it's between sunset and sunrise, and nobody is credited with more day or night than they drove.
-- The check for swapped sun times passes a day of any length whose middle is between 09:00 and 16:00. It always refuses a sunset before noon with a sunrise after it.
-- Only one route can write sun times. Each date that it passes to its insert is ordinary or marked polar, and has the times that were given.
-- The check on supplied dates passes exactly if none is repeated, and each is ordinary, or is marked and doesn't look swapped. So without the mark, no sunset gets in as the 12-hour clock shows it, and no date on which the hour after noon is night.
-- The totals in a learner's hours are the sums of those dates, and they're complete exactly when they meet both requirements.
-- Hours and the report use the requirements and cap of a valid certificate that was found, and otherwise the school's.
-- Nobody is issued a certificate while they're short of its requirements.
-- The credit that's shared among a learner's lessons adds up to their day and night hours, and no lesson gets more of either than was driven in it.
-- The check of one certificate's backing passes exactly if those of its own lessons that are still cosigned meet its requirements under its cap.
-- A request for sun times only succeeds after a search for unbacked certificates. If that search, or a void's, finds any, the correction fails unless it's marked, and then exactly those are passed on to be withdrawn.
-- Of the learners that the night report reads, a page has the first who lack night hours, and nobody else. If there are more, the next page starts just after its last. Each read starts where the one before ended, and the report doesn't end until a read finds nobody.
-- The check on a new lesson's times passes exactly those that are over, start and end on whole minutes, last from a minute to 24 hours, and aren't before 1970. If it refuses, its reason is true.
-- A new lesson's *stretches*, its parts on each local date, have every minute from its start to its end once, at the date and time that the given zone's clocks showed. That holds across midnight and any change of the clocks, from 1970 to 9998.
+- The totals in a learner's hours are the sums of what each date earns, and they're complete exactly when they meet both requirements.
+- Hours and the report use the requirements and cap of a learner's valid certificate if one was found, and otherwise the school's.
+- Of the learners that the night report reads, it lists all who lack night hours, and nobody else. Each page starts where the last one ended, and the last page comes only when there's nobody left to read.
 
-The proofs don't see what a SQL statement does or how a reply is written as JSON, and they trust the built-in list of time zones. Those about a route cover the requests that it answers, so that it accepts a valid one is only tested.
+Of a new lesson:
+- The check on its times passes exactly those that are over, start and end on whole minutes, last from a minute to 24 hours, and aren't before 1970. If it refuses, its reason is true.
+- Its *stretches*, its parts on each local date, have every minute from its start to its end once, at the date and time that the given zone's clocks showed. That holds across midnight and any change of the clocks, from 1970 to 9998.
+
+Of sun times:
+- Only one route can write them. Each date that it sends to the database is ordinary or marked polar, and has the times that were given.
+- The check on a request's dates passes exactly if none is repeated, and each is ordinary, or is marked polar and doesn't look swapped. So without the mark, no sunset gets in as the 12-hour clock shows it, and no date on which the hour after noon is night.
+- A day of any length whose middle is between 09:00 and 16:00 never looks swapped. A sunset before noon with a sunrise after noon always does.
+
+Of certificates:
+- Nobody is issued one while they're short of the requirements on it.
+- When a learner's credit is shared among their lessons, the shares add up to their day and night hours.
+- The check of one certificate's backing passes exactly if those of its own lessons that are still cosigned meet its requirements under its cap.
+- The check that follows a void or new sun times refuses if it finds any certificate unbacked, unless it's told to withdraw those. Then it sends exactly those to be withdrawn. No request for sun times succeeds without that check.
+
+The proofs don't see what a SQL statement does or how a reply is written as JSON, and they trust the built-in list of time zones. A proof about a check doesn't show that a route gives it the right things and heeds its answer. That's only tested, and so is that a route accepts a valid request.
 
 **Enforced by the database** on every write, and tested:
 - Nobody is in two lessons at once.
@@ -134,10 +142,12 @@ The proofs don't see what a SQL statement does or how a reply is written as JSON
 - A stretch's local time is between 12 hours behind UTC and 14 ahead. The database doesn't check it against the location's own zone, since Postgres's zones can be older than the server's, and it would then refuse real lessons.
 
 **Only tested:**
-- Finding the right learners, lessons, signatures, sun times, requirements and zone to give the proved code, and saving the stretches that it returns.
+- Finding the right learners, lessons, signatures, sun times, requirements, certificates and zone to give the proved code, and saving the stretches that it returns.
 - The list of dates in a learner's hours, and the minutes and instructors beside each learner in the report, as the routes send them.
-- That every valid certificate stays backed, even when requests arrive together. That rests on each correction finding all that it breaks, and on serializable transactions. The database doesn't check it, so a write from outside the server could break one.
-- That a date's credit goes to the minutes that were driven first, what a certificate saves and shows, and that an office is told only its five fields.
+- That every valid certificate stays backed, even when requests arrive together. That rests on each void and each request for sun times finding all that it breaks, and on serializable transactions. The database doesn't check it, so a write from outside the server could break one.
+- That a void or a request for sun times withdraws certificates only if it has `"withdraw_certificates":true`, and is otherwise refused if it would break one.
+- That each lesson on a certificate has its own minutes, and no more credit than was driven in it, and that a date's credit goes to the minutes that were driven first.
+- That a certificate is issued under the school's current requirements, what it saves and shows, and that an office is told only its five fields.
 - That only an administrator corrects a name, and that doing so changes no lesson, signature, credit or token, nor what an office is told.
 - Which error refused sun times get, and that none of them is saved.
 - That only `ADMIN_TOKEN` and the stored tokens sign in.
