@@ -1,5 +1,37 @@
 # Reviews
 
+## 2027-01-07, at faa55b4
+A second review, which looked where the one below didn't. **I found one bug.**
+
+### Bug: an administrator can undo the revocation of their own token
+**Input.** Dan is an administrator, with account 4.
+1. With his token, Dan sends `POST /accounts/4/token` with `Content-Length: 2` and the body `{`, and holds back the last byte.
+2. The owner sends `DELETE /accounts/4/token`, and gets 204. Dan's `GET /me` now gets 401.
+3. A second later, Dan sends the `}`.
+
+**The right answer** is that Dan's request is refused, and he has no token. README.md says to revoke the token of an administrator who leaves, and that had already succeeded.
+
+**What the program did.** Dan got 201 with a new token, which signs in as an administrator. The owner's 204 gave no sign of that.
+- The request works if it's finished within about three seconds of its start, and after that gets 503. But Dan needn't know when he'll be dismissed. A script that began one each second, and finished it on seeing a 401, got back in after 20 of 20 revocations, sent to either of two copies. Its last token then voided a cosigned lesson and withdrew the learner's certificate, which can't be undone.
+- It doesn't take a slow body. A client that kept replacing its own token by ordinary requests, on one connection, outlasted 48 of 50 revocations. A shell loop of `curl` outlasted 1 of 30.
+- Replacing Dan's token fails in the same way: the owner's new one got 401, and Dan's worked. His still worked after a restart with a new `ADMIN_TOKEN`.
+- Other writes get through after the 204 too. A revoked administrator added an administrator and issued another's token, and a revoked instructor signed a lesson.
+
+### What else I tried
+- A school built through the routes alone, by 30 callers at once on two copies: 18,000 cosigned lessons, 300 certificates, and 210 corrections to sun times. No request failed, and the hours and the lists were right.
+- Cutting the connection to the database 1,422 times during lessons, signatures, certificates and withdrawals, with retries under the same key. Nothing was lost or doubled. With the database away, `/verify` and a stored token got 503, and not 404 or 401.
+- Upgrading a database from the first finished build (327b93d), restoring a dump, and giving the database's role another time zone, date style and isolation level. Everything read as before.
+- Every minute of 2025 at 14 places, most of them near the poles, against the sun's computed height. Only the dates with two sunsets or two sunrises differed. That's item 8 below, and it was one date a year at 11 places, with up to 19 minutes of day counted as night.
+- One `Idempotency-Key` used by different people and for different requests, repeats of writes, other methods, and 1,300 guesses at tokens and codes. Nobody got another's reply, and the guesses shut nobody out.
+- The lists' filters and the report on 5,000 learners and 300,000 lessons, loaded by SQL. The slowest was an administrator's `GET /lessons?status=pending`, at up to 3 seconds.
+
+### For the owner to decide
+The nine below are still open. These are smaller, and README.md and NOTES.md don't give them:
+- **Signing ignores its body.** `POST /lessons/:id/sign` with `{"agree":false}` gets 200, like any other signature, where the routes that take a body refuse a field that they don't know.
+- **An unknown filter is ignored.** `GET /lessons?learner=5`, for `learner_id`, gives an administrator other learners' lessons with no warning.
+- **A repeat shows a certificate as it was.** A request to issue one, sent again with its key after the certificate was withdrawn, gets 201 and `valid`. `/verify` says `withdrawn`.
+- **An `ADMIN_TOKEN` that ends in a newline,** as one from a file may, lets the server start, but the token then gets 401.
+
 ## 2027-01-07, at 7625653
 **I found no bug on input that a real school would have.** The limits below are for the owner to decide.
 
