@@ -1,0 +1,108 @@
+// A token is revoked or replaced while requests that have it are under way.
+import keys
+import tasks
+import server/scenarios { Reply, TestClient, wait }
+import ./denver
+import ./school { Person, admin, rename, with_server, with_token }
+import ./small_school { SmallSchool, token_path }
+
+with scenarios
+with Keys, keys.KeyChecks = school.fake_keys()
+
+// Begins a POST, and finishes its body a second later. `meanwhile` runs in between.
+fn held(person: Person, path: Str, body: Str, meanwhile: fn()) -> Reply {
+  (_, reply) = tasks.all(
+    () => {
+      wait(200ms)
+      meanwhile()
+    },
+    () => person.client.with_slow_body(1s).post(path, body),
+  )
+  reply
+}
+
+fn revoke(person: Person) { expect admin().delete(token_path(person)).status() == 204 }
+
+fn is_signed_in(client: TestClient) -> Bool { client.get("/me").status() == 200 }
+
+test "an administrator can't undo his revocation by a request that he had begun" {
+  with_server(() => {
+    dan = SmallSchool().dan
+    expect held(dan, token_path(dan), `{}`, () => revoke(dan)).status() == 401
+    expect not is_signed_in(dan.client)
+  })
+}
+
+test "an administrator can't undo the replacement of his token" {
+  with_server(() => {
+    dan = SmallSchool().dan
+    var token = ""
+    reply = held(dan, token_path(dan), `{}`, () => {
+      token = admin().post(token_path(dan), "").text_at("token")
+    })
+
+    expect reply.status() == 401
+    expect is_signed_in(with_token("Dan", token))
+  })
+}
+
+test "a request that began before its token was revoked changes nothing" {
+  with_server(() => {
+    town = SmallSchool()
+    voiding: Str = `{"reason":"Spite","withdraw_certificates":true}`
+    requests: List<(Person, Text, Text)> = [
+      (town.dan, "/accounts", `{"name":"Mole","role":"admin"}`),
+      (town.dan, token_path(town.eve), `{}`),
+      (town.dan, "/lessons/{town.cosigned}/void", voiding),
+      (town.bo, "/lessons/{town.pending}/sign", `{}`),
+      (town.ivy, "/lessons", town.new_lesson()),
+    ]
+    (caller, path, body) = requests[each(0..5)]
+    expect held(caller, path, body, () => revoke(caller)).status() == 401
+
+    expect admin().get("/accounts").int_at("items.size") == 6
+    expect admin().get("/lessons").int_at("items.size") == 2
+    expect is_signed_in(town.eve.client)
+    expect denver.verify(town.certificate).text_at("status") == "valid"
+    expect admin().get("/lessons/{town.pending}").text_at("status") == "pending"
+  })
+}
+
+test "an administrator may replace and revoke his own token" {
+  with_server(() => {
+    dan = SmallSchool().dan
+    replaced = dan.client.post(token_path(dan), "")
+    expect replaced.status() == 201
+    expect dan.client.get("/me").status() == 401
+
+    renewed = with_token("Dan", replaced.text_at("token"))
+    expect renewed.delete(token_path(dan)).status() == 204
+    expect renewed.get("/me").status() == 401
+  })
+}
+
+test "a request outlasts someone else's revocation, and a correction of its caller's name" {
+  with_server(() => {
+    town = SmallSchool()
+    reply = held(town.bo, "/lessons/{town.pending}/sign", `{}`, () => {
+      revoke(town.ivy)
+      expect rename(admin(), "/accounts/{town.bo.id}", "Beau").status() == 200
+    })
+
+    expect reply.status() == 200 and reply.text_at("status") == "cosigned"
+  })
+}
+
+test "of two administrators who revoke each other's tokens together, one keeps theirs" {
+  set_time_limit(5m)
+  with_server(() => {
+    town = SmallSchool()
+    pair = [town.dan, town.eve]
+    statuses = simulate(only: [], () => tasks.map_index(2, i => {
+      pair[i].client.delete(token_path(pair[1 - i])).status()
+    }))
+
+    expect statuses == [204, 401] or statuses == [401, 204]
+    expect pair.map(person => is_signed_in(person.client)) == statuses.map(status => status == 204)
+  })
+}
