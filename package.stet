@@ -8,3 +8,6 @@ limits src/main.stet
   // One file says which rows a statement can reach. Plain SQL could reach any.
   only src/access may use server/tables
   nobody may use db.unchecked
+
+  // The library's callers don't check a token in the transaction that writes. Use src/access's.
+  nobody may use http.SignedIn.admit, http.Staff.admit, http.MaybeStaff.admit, verbs.HasRole.admit

@@ -4,7 +4,7 @@ import tasks
 import server/scenarios { Reply, TestClient, wait }
 import ./denver
 import ./school { Person, admin, rename, with_server, with_token }
-import ./small_school { SmallSchool, token_path }
+import ./small_school { SmallSchool, all_rows, token_path }
 
 with scenarios
 with Keys, keys.KeyChecks = school.fake_keys()
@@ -65,6 +65,54 @@ test "a request that began before its token was revoked changes nothing" {
     expect is_signed_in(town.eve.client)
     expect denver.verify(town.certificate).text_at("status") == "valid"
     expect admin().get("/lessons/{town.pending}").text_at("status") == "pending"
+  })
+}
+
+// The library looks a token up again if a request has waited for three seconds, so this tries a
+// wait on each side of that.
+test "on every route, a write that's under way goes through only if its token is still current" {
+  set_time_limit(5m)
+  with_server(() => {
+    writes = SmallSchool().writes()
+    write = writes[each(0..writes.size)]
+    (method, caller) = (each("DELETE", "POST"), write.caller)
+    var client = caller.client
+    for delay in [1s, 10s] {
+      slow = client.with_slow_body(delay).with_header("idempotency-key", "k")
+      (rows, reply) = tasks.all(
+        () => {
+          wait(200ms)
+          expect admin().call(method, token_path(caller), "").status() < 300
+          all_rows()
+        },
+        () => write.send(slow),
+      )
+      expect reply.status() == 401 and all_rows() == rows
+      client = with_token("renewed", admin().post(token_path(caller), "").text_at("token"))
+    }
+
+    rows = all_rows()
+    expect write.send(client.with_slow_body(10s)).status() < 300 and all_rows() != rows
+  })
+}
+
+test "on every route, a write that races a revocation is saved before its answer, or not at all" {
+  set_time_limit(5m)
+  with_server(() => {
+    writes = SmallSchool().writes()
+    write = writes[each(0..writes.size)]
+    (rows, reply) = simulate(
+      only: [],
+      () => tasks.all(
+        () => {
+          revoke(write.caller)
+          all_rows()
+        },
+        () => write.send(write.caller.client),
+      ),
+    )
+
+    expect (reply.status() < 300 or reply.status() == 401) and all_rows() == rows
   })
 }
 
