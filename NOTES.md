@@ -21,6 +21,7 @@
 15. Correcting a name never costs anyone a lesson, a signature, a minute of credit or their token.
 16. Only an administrator changes a name.
 17. No two locations have the same name, even when requests arrive together.
+18. Once its revocation or replacement has succeeded, a token changes nothing, even when requests arrive together.
 
 ## Other rules
 - An account has one role for good, and a location one time zone. Neither can be deleted.

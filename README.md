@@ -74,6 +74,8 @@ When you upgrade, stop every older copy before you correct a certified learner's
 ## Tokens
 Only the current `ADMIN_TOKEN` signs in as account 1. To replace it, change that setting and restart every copy.
 
+Once any other token has been revoked or replaced, a write that has it gets 401 and changes nothing, on every copy and whenever it began. A read that had already begun may finish. A revocation waits for those of the token's writes that are already being saved, so it takes as long as they do. An administrator may replace or revoke their own token. When you upgrade, stop every older copy before you rely on this.
+
 **Administrators are trusted with the tokens that they issue.** One could sign as someone else, by issuing that person's token, and the lesson wouldn't show it. So when an administrator leaves, revoke their token and replace the tokens that they issued, including those of other administrators. The database doesn't record who issued a token, so if in doubt, replace them all. Change `ADMIN_TOKEN` too if they knew it.
 
 ## Routes
@@ -151,6 +153,7 @@ The proofs don't see what a SQL statement does or how a reply is written as JSON
 - That only an administrator corrects a name, and that doing so changes no lesson, signature, credit or token, nor what an office is told.
 - Which error refused sun times get, and that none of them is saved.
 - That only `ADMIN_TOKEN` and the stored tokens sign in.
+- That a revoked or replaced token changes nothing. The tests try every route that writes, with a request that's half sent and with one that races the revocation.
 - Who may see or do what. The tests try every route as an outsider, and check that its reply is the same with and without someone else's lesson. Recording a lesson is the exception, as NOTES.md says.
 - That no route reads more into memory as pending and void lessons pile up, and that several long reports can run at once.
 

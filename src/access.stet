@@ -6,48 +6,109 @@ import json { Json }
 import keys
 import sql { Row }
 import server/auth
+import server/db { Tx }
 import server/http { SignedIn }
 import server/row_ids { Id }
 import server/tables
-import server/verbs
+import server/verbs { Caller }
 import ./certificate_views { Verification }
 
 // ## Callers
-// A handler's first parameter is a User, an Instructor or an Admin. Only the check of a
-// certificate's code is open to anyone.
+// A handler's first parameter is a User, an Instructor, an Admin or a TokenAdmin. Each is admitted
+// as a User first, so every write holds its token. Only the check of a certificate's code is open
+// to anyone.
 
 // The library knows a role by its position, and lets the last one use an Admin's routes.
 pub type Role = learner | instructor | admin
 pub Role is Json
 pub Role is Row
 
-pub type Admin = http.Staff<Text>
+// Whose token a request came with. The hash is none for ADMIN_TOKEN.
+pub type Bearer { account_id: Int, token_hash: [u8; 32]? }
+
+pub type Router = http.Router<Bearer>
 
 // Anyone who has signed in.
 pub check User { pub readonly id: Int, pub readonly role: Role }
 
-pub User is verbs.Caller<Text> {
+pub User is Caller<Bearer> {
   checks = []
-  fn admit(take by: SignedIn<Text>, _given: (), edit _tx: verbs.NoDatabase) -> User { user_of(by) }
+  fn admit(take by: SignedIn<Bearer>, given: Sent, edit tx: Tx) -> User {
+    if given.request.may_write() { hold_token(edit tx, by.id) }
+    User { id: by.id.account_id, role: Role.all[by.role] }
+  }
 }
+
+data Sent { request: http.Request }
 
 pub check Instructor { pub readonly user: User }
 
-pub Instructor is verbs.Caller<Text> {
+pub Instructor is Caller<Bearer> {
   checks = ["instructor"]
-  fn admit(take by: SignedIn<Text>, _given: (), edit _tx: verbs.NoDatabase) -> Instructor {
-    user = user_of(by)
+  fn admit(take by: SignedIn<Bearer>, given: Sent, edit tx: Tx) -> Instructor {
+    user = User.admit(by, given, edit tx)
     if user.role != :instructor { fail error.forbidden("Only an instructor can do that.") }
     Instructor { user }
   }
 }
 
-pub fn as_user(admin: Admin) -> User { user_of(http.caller_of_staff(admin)) }
+pub check Admin { pub readonly user: User }
 
-fn user_of(caller: SignedIn<Text>) -> User {
-  id = caller.id.to_int() else panic("sign_in gives an account's id")
-  User { id, role: Role.all[caller.role] }
+pub Admin is Caller<Bearer> {
+  checks = []
+  fn admit(take by: http.Staff<Bearer>, given: Sent, edit tx: Tx) -> Admin {
+    Admin { user: User.admit(http.caller_of_staff(by), given, edit tx) }
+  }
 }
+
+// An administrator who is issuing or revoking the token of the account in the path. That account's
+// writes have ended, and its next ones wait for this one.
+pub check TokenAdmin { pub readonly admin: Admin, pub readonly account_id: Int }
+
+data SentForAccount { id: Int, request: http.Request }
+
+pub TokenAdmin is Caller<Bearer> {
+  checks = []
+  fn admit(take by: http.Staff<Bearer>, given: SentForAccount, edit tx: Tx) -> TokenAdmin {
+    // The two accounts are locked in order of id, so that these requests can't deadlock.
+    is_caller_first = by.id.account_id < given.id
+    if not is_caller_first { stop_writes_of(edit tx, given.id) }
+    admin = Admin.admit(by, Sent { request: given.request }, edit tx)
+    if is_caller_first { stop_writes_of(edit tx, given.id) }
+    TokenAdmin { admin, account_id: given.id }
+  }
+}
+
+// `sign_in` only saw the token as the request arrived. This checks it in the write's own
+// transaction, and keeps it from changing until the commit.
+fn hold_token(edit tx: Tx, bearer: Bearer) {
+  holder = holder_of(bearer) else return
+
+  // Unlike a row's lock, this is granted in order, so a stream of writes can't delay a revocation
+  // for good.
+  _ = tx.one<Int>(
+    "select 1 from pg_advisory_xact_lock_shared(hashtextextended('token', {bearer.account_id}))"
+  )
+
+  // A plain read would miss a revocation since the transaction's snapshot, and this starts it again
+  // instead. `token_hash` is unique, so it's one of the keys, and a new name isn't held up.
+  if tx.one<Int>("select id from {holder} for key share") is none { fail token_ended() }
+}
+
+fn stop_writes_of(edit tx: Tx, account_id: Int) {
+  _ = tx.one<Int>("select 1 from pg_advisory_xact_lock(hashtextextended('token', {account_id}))")
+}
+
+// Fails if the token has been revoked or replaced. That's too weak for a write to rely on.
+pub fn check_token(bearer: Bearer) {
+  if db.one<Int>("select id from {holder_of(bearer) else return}") is none { fail token_ended() }
+}
+
+fn holder_of(bearer: Bearer) -> sql.Writable<Accounts, sql.Everyone>? {
+  Accounts.rows().where("id = {bearer.account_id} and token_hash = {try bearer.token_hash}")
+}
+
+fn token_ended() -> error.Error { error.new(401, "That token has been revoked or replaced.") }
 
 // The first migration adds this account.
 pub const first_admin_id = 1
@@ -55,20 +116,26 @@ pub const first_admin_id = 1
 data TokenOwner is Row { id: Int, role: Role }
 
 // The first administrator's token is a setting. Every other is stored, as its hash.
-pub fn sign_in(request: http.SignInRequest, admin_token: keys.Key) -> auth.SignIn<Text> {
+pub fn sign_in(request: http.SignInRequest, admin_token: keys.Key) -> auth.SignIn<Bearer> {
   proof = auth.verify_key("ADMIN_TOKEN", request.bearer(), admin_token) catch e {
     return auth.key_unavailable(e)
   }
 
   if proof is not none {
-    return auth.by_proof_lookup(proof, _ => :found("{first_admin_id}", Int(Role.admin)))
+    first_admin = Bearer { account_id: first_admin_id, token_hash: none }
+    return auth.by_proof_lookup_with_id(proof, _ => :found(first_admin, Int(Role.admin)), id_of)
   }
 
-  auth.by_hash(request.bearer(), hash => {
-    owner = Accounts.whole().find_by_token<TokenOwner>("token_hash", hash) else return :unknown
-    :found("{owner.id}", Int(owner.role))
-  })
+  auth.by_hash_with_id(request.bearer(), find_bearer, id_of)
 }
+
+fn find_bearer(hash: [u8; 32]) -> auth.LookupResult<Bearer> {
+  owner = Accounts.whole().find_by_token<TokenOwner>("token_hash", hash) else return :unknown
+  :found(Bearer { account_id: owner.id, token_hash: hash }, Int(owner.role))
+}
+
+// Idempotency keys are kept under this, so they outlast a new token.
+fn id_of(bearer: Bearer) -> Text { "{bearer.account_id}" }
 
 // ## Accounts
 

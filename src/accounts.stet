@@ -9,9 +9,9 @@ import server/owned
 import server/row
 import server/row_ids { Id }
 import server/verbs { Verbs }
-import ./access { Accounts, Admin, Role, User }
+import ./access { Accounts, Admin, Role, TokenAdmin, User }
 
-pub fn add_routes(edit router: http.Router<Text>) {
+pub fn add_routes(edit router: access.Router) {
   router.read("GET /me", show_own_account)
   router.read("GET /accounts", list_accounts)
   router.change("POST /accounts", add_account)
@@ -60,26 +60,23 @@ fn rename_account(admin: Admin, edit tx: Tx, id: Int, new: NewName) -> Account {
 }
 
 // The account's last token stops working.
-fn replace_token(admin: Admin, edit tx: Tx, id: Int) -> http.Response {
-  refuse_first_admin(id)
+fn replace_token(caller: TokenAdmin, edit tx: Tx) -> http.Response {
   token = auth.new_token()
-  tx.must_change(
-    "update {access.accounts_for_admin(admin)} set token_hash = {token.hash} where id = {id}"
-  )
+  save_token(edit tx, caller, token.hash)
   http.json_with_token(201, "token", token)
 }
 
 // This is how someone leaves the school. Their account stays, since their lessons are evidence.
-fn revoke_token(admin: Admin, edit tx: Tx, id: Int) {
-  refuse_first_admin(id)
-  tx.must_change("update {access.accounts_for_admin(admin)} set token_hash = null where id = {id}")
-}
+fn revoke_token(caller: TokenAdmin, edit tx: Tx) { save_token(edit tx, caller, none) }
 
-fn refuse_first_admin(id: Int) {
-  if id == access.first_admin_id {
+fn save_token(edit tx: Tx, caller: TokenAdmin, hash: [u8; 32]?) {
+  if caller.account_id == access.first_admin_id {
     fail error.conflict(
       "This account's token is a setting. To replace it, change ADMIN_TOKEN.",
       code: "token_is_setting",
     )
   }
+
+  accounts = access.accounts_for_admin(caller.admin)
+  tx.must_change("update {accounts} set token_hash = {hash} where id = {caller.account_id}")
 }

@@ -11,7 +11,7 @@ import server/verbs { Verbs }
 import ./access { Certificates, User }
 import ./requirements { Requirements }
 
-pub fn add_routes(edit router: http.Router<Text>) {
+pub fn add_routes(edit router: access.Router) {
   router.read("GET /certificates", list_certificates)
   router.query("GET /certificates/:id", show_certificate)
   router.read("GET /verify/:code", verify_certificate)

@@ -15,7 +15,7 @@ import ./lesson_views
 import ./lessons { Reason }
 import ./requirements { Requirements }
 
-pub fn add_routes(edit router: http.Router<Text>) {
+pub fn add_routes(edit router: access.Router) {
   router.change("POST /learners/:id/certificates", issue_certificate)
   router.change("POST /certificates/:id/withdraw", withdraw_certificate)
 }
@@ -28,7 +28,7 @@ fn issue_certificate(admin: Admin, edit tx: Tx, id: Int) -> Created<Certificate>
     }
   }
 
-  user = access.as_user(admin)
+  user = admin.user
   (view, entries) = hours.hours_and_entries(edit tx, user, id)
   valid = access.visible_certificates(user).where("learner_id = {id} and status = 'valid'")
   if tx.one<Int>("select id from {valid}") is not none { fail already_certified() }
@@ -127,7 +127,7 @@ fn describe_lessons(
 data Withdrawal is Json { reason: Reason }
 
 fn withdraw_certificate(admin: Admin, edit tx: Tx, id: Int, withdrawal: Withdrawal) -> Certificate {
-  user = access.as_user(admin)
+  user = admin.user
   status = tx.one<Status>("select status from {access.visible_certificates(user)} where id = {id}")
   if error.found(status) == :withdrawn {
     fail error.conflict("That certificate has been withdrawn.", code: "withdrawn")

@@ -4,14 +4,13 @@ import format
 import json { Json }
 import sql { Row }
 import server/db { Tx }
-import server/http
 import server/verbs { Verbs }
 import ./access { User }
 import ./credit { DateCredit, Entry, Totals }
 import ./lesson_views
 import ./requirements { Requirements }
 
-pub fn add_routes(edit router: http.Router<Text>) {
+pub fn add_routes(edit router: access.Router) {
   router.query("GET /learners/:id/hours", show_hours)
 }
 

@@ -13,7 +13,7 @@ import ./standing { Standing, Status }
 import ./stretches { Stretch }
 import ./sun { Sun }
 
-pub fn add_routes(edit router: http.Router<Text>) {
+pub fn add_routes(edit router: access.Router) {
   router.query("GET /lessons", list_lessons)
   router.query("GET /lessons/:id", show_lesson)
 }

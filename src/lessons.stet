@@ -13,7 +13,7 @@ import ./lesson_time
 import ./lesson_views { LessonView }
 import ./stretches { Stretch }
 
-pub fn add_routes(edit router: http.Router<Text>) {
+pub fn add_routes(edit router: access.Router) {
   router.change("POST /lessons", record_lesson)
   router.change("POST /lessons/:id/sign", sign_lesson)
   router.change("POST /lessons/:id/void", void_lesson)

@@ -15,7 +15,7 @@ import ./backing
 import ./clock_time { ClockTime }
 import ./sun { Sun }
 
-pub fn add_routes(edit router: http.Router<Text>) {
+pub fn add_routes(edit router: access.Router) {
   router.read("GET /locations", list_locations)
   router.change("POST /locations", add_location)
   router.change("PATCH /locations/:id", rename_location)
@@ -105,7 +105,7 @@ fn supply_sun_times(admin: Admin, edit tx: Tx, id: Int, supplied: SuppliedSunTim
     "(location_id, date) do update set sunrise = excluded.sunrise, sunset = excluded.sunset",
   )
 
-  user = access.as_user(admin)
+  user = admin.user
   affected = backing.certified_learners_at(edit tx, user, id, supplied.days.map(day => day.date))
   backing.keep(edit tx, user, affected, supplied.withdraw_certificates, "Sun times were corrected.")
 }

@@ -19,6 +19,7 @@ import ./lesson_views
 import ./lessons
 import ./locations
 import ./night_report
+import ./order
 import ./requirements
 
 // No other route can save sun times, so none gets around that one's checks.
@@ -30,7 +31,7 @@ claim never uses access.certificates_for_admin except [
   certificates.withdraw_all,
 ]
 
-fn add_routes(edit router: http.Router<Text>) {
+fn add_routes(edit router: access.Router) {
   accounts.add_routes(edit router)
   locations.add_routes(edit router)
   lessons.add_routes(edit router)
@@ -74,6 +75,7 @@ pub fn main() {
         request => access.sign_in(request, admin_token),
         http.json_errors,
         add_routes,
+        order: order.InOrder {},
       )
     }
   })

@@ -11,7 +11,7 @@ import ./hours { Learner }
 import ./lesson_views
 import ./requirements { Requirements }
 
-pub fn add_routes(edit router: http.Router<Text>) {
+pub fn add_routes(edit router: access.Router) {
   // Without a time limit of its own, only two long reports could run on a core at once.
   router.with(http.Options { time_limit: 30s }, group => {
     group.query("GET /reports/night-shortfall", show_report)
@@ -51,7 +51,7 @@ fn show_report(admin: Admin, edit tx: Tx, paging: Paging) -> Page<Line> {
   // Each batch follows on from the one before, so nobody is passed over.
   claim before read_batch(_, _, start) { start == last_id_read(paging.after else 0) }
 
-  user = access.as_user(admin)
+  user = admin.user
   required = requirements.current(edit tx)
 
   // One more than a page tells whether there's another page.

@@ -3,12 +3,11 @@ import error
 import json { Json }
 import sql { Row }
 import server/db { Tx }
-import server/http
 import server/verbs { Verbs }
 import ./access { Admin, User }
 import ./clock_time { minutes_per_day }
 
-pub fn add_routes(edit router: http.Router<Text>) {
+pub fn add_routes(edit router: access.Router) {
   router.query("GET /requirements", show_requirements)
   router.change("PUT /requirements", set_requirements)
 }
