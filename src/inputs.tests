@@ -1,8 +1,8 @@
 // A request has a field or a query parameter that its route doesn't take.
 import keys
-import server/scenarios { Reply }
+import server/scenarios { Reply, anonymous }
 import ./school { admin, sign, with_server }
-import ./small_school { SmallSchool, token_path }
+import ./small_school { SmallSchool, all_rows, token_path }
 
 with scenarios
 with Keys, keys.KeyChecks = school.fake_keys()
@@ -43,5 +43,58 @@ test "giving a token an expiry doesn't replace or revoke it" {
     reply = admin().call(each("POST", "DELETE"), token_path(ivy), `{"expires":"2027-02-01"}`)
     expect reply.status() == 400
     expect ivy.client.get("/me").status() == 200
+  })
+}
+
+// `body` is a JSON object that the route takes.
+fn with_unknown_field(body: Str) -> List<Text> {
+  if body == `{}` { return [`{"dry_run":true}`, `{"agree":null}`, `{"":{}}`] }
+  [`{"dry_run":true,` + body[1..], body.replace("}", `,"agree":null}`)]
+}
+
+test "no route saves anything from a body that it doesn't wholly understand" {
+  set_time_limit(5m)
+  with_server(() => {
+    writes = SmallSchool().writes()
+    rows = all_rows()
+    for write in writes {
+      others: List<Text> = [
+        "null",
+        "false",
+        "0",
+        `"{}"`,
+        "[]",
+        `[{}]`,
+        " ",
+        `{`,
+        "agree=false",
+        write.body + `{}`,
+      ]
+      for body in with_unknown_field(write.body) + others {
+        for kind in scenarios.BodyType.all {
+          expect write.caller.client.call(write.method, write.path, body, kind).status() == 400
+        }
+
+        expect anonymous().call(write.method, write.path, body).status() == 401
+      }
+    }
+
+    expect all_rows() == rows
+  })
+}
+
+test "a refused body doesn't tell whether someone else's lesson or certificate exists" {
+  with_server(() => {
+    town = SmallSchool()
+    for (pattern, id) in [
+      ("/lessons/:id/sign", town.cosigned),
+      ("/learners/:id/certificates", town.ann.id),
+    ] {
+      replies = [id, 99].map(each => {
+        town.bo.client.post(pattern.replace(":id", "{each}"), `{"agree":false}`)
+      })
+
+      expect (replies[0].status(), replies[0].body) == (replies[1].status(), replies[1].body)
+    }
   })
 }
