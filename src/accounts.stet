@@ -10,6 +10,7 @@ import server/row
 import server/row_ids { Id }
 import server/verbs { Verbs }
 import ./access { Accounts, Admin, Role, TokenAdmin, User }
+import ./no_fields { NoFields }
 
 pub fn add_routes(edit router: access.Router) {
   router.read("GET /me", show_own_account)
@@ -60,14 +61,14 @@ fn rename_account(admin: Admin, edit tx: Tx, id: Int, new: NewName) -> Account {
 }
 
 // The account's last token stops working.
-fn replace_token(caller: TokenAdmin, edit tx: Tx) -> http.Response {
+fn replace_token(caller: TokenAdmin, edit tx: Tx, _: NoFields) -> http.Response {
   token = auth.new_token()
   save_token(edit tx, caller, token.hash)
   http.json_with_token(201, "token", token)
 }
 
 // This is how someone leaves the school. Their account stays, since their lessons are evidence.
-fn revoke_token(caller: TokenAdmin, edit tx: Tx) { save_token(edit tx, caller, none) }
+fn revoke_token(caller: TokenAdmin, edit tx: Tx, _: NoFields) { save_token(edit tx, caller, none) }
 
 fn save_token(edit tx: Tx, caller: TokenAdmin, hash: [u8; 32]?) {
   if caller.account_id == access.first_admin_id {

@@ -13,6 +13,7 @@ import ./credit { Entry, LessonCredit }
 import ./hours { HoursView }
 import ./lesson_views
 import ./lessons { Reason }
+import ./no_fields { NoFields }
 import ./requirements { Requirements }
 
 pub fn add_routes(edit router: access.Router) {
@@ -20,7 +21,7 @@ pub fn add_routes(edit router: access.Router) {
   router.change("POST /certificates/:id/withdraw", withdraw_certificate)
 }
 
-fn issue_certificate(admin: Admin, edit tx: Tx, id: Int) -> Created<Certificate> {
+fn issue_certificate(admin: Admin, edit tx: Tx, id: Int, _: NoFields) -> Created<Certificate> {
   // Nobody is certified who is a minute short of the requirements on their certificate.
   claim before save(_, _, saved, _) {
     any hours.entries_by_learner(_, _, _) returned found {

@@ -7,6 +7,8 @@ import ./small_school { SmallSchool, all_rows, token_path }
 with scenarios
 with Keys, keys.KeyChecks = school.fake_keys()
 
+const content_types: List<scenarios.BodyType> = [:json, :form, :text, :bytes]
+
 fn status_of(lesson: Int) -> Text { admin().get("/lessons/{lesson}").text_at("status") }
 
 test "saying no doesn't sign a lesson" {
@@ -20,9 +22,7 @@ test "saying no doesn't sign a lesson" {
     expect status_of(town.pending) == "pending"
     expect town.bo.client.post(path, `{}`).status() == 200
     expect status_of(town.pending) == "cosigned"
-    for kind in scenarios.BodyType.all {
-      expect town.bo.client.post(path, "", kind).status() == 200
-    }
+    for kind in content_types { expect town.bo.client.post(path, "", kind).status() == 200 }
   })
 }
 
@@ -71,7 +71,7 @@ test "no route saves anything from a body that it doesn't wholly understand" {
         write.body + `{}`,
       ]
       for body in with_unknown_field(write.body) + others {
-        for kind in scenarios.BodyType.all {
+        for kind in content_types {
           expect write.caller.client.call(write.method, write.path, body, kind).status() == 400
         }
 

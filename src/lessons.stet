@@ -11,6 +11,7 @@ import ./access { Instructor, User }
 import ./backing
 import ./lesson_time
 import ./lesson_views { LessonView }
+import ./no_fields { NoFields }
 import ./stretches { Stretch }
 
 pub fn add_routes(edit router: access.Router) {
@@ -90,7 +91,7 @@ fn overlap_error(edit tx: Tx, instructor: User, new: NewLesson) -> error.Error {
 }
 
 // Signing again changes nothing, so the first signature keeps its time.
-fn sign_lesson(user: User, edit tx: Tx, id: Int) -> LessonView {
+fn sign_lesson(user: User, edit tx: Tx, id: Int, _: NoFields) -> LessonView {
   lesson = lesson_views.find_lesson(edit tx, user, id)
   if user.id != lesson.details.learner_id and user.id != lesson.details.instructor_id {
     fail error.forbidden("Only a lesson's own instructor and learner can sign it.")
