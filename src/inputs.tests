@@ -98,3 +98,49 @@ test "a refused body doesn't tell whether someone else's lesson or certificate e
     }
   })
 }
+
+test "a mistyped filter or option is refused" {
+  with_server(() => {
+    town = SmallSchool()
+    requests: List<(Text, Text)> = [
+      ("GET", "/certificates?learner={town.bo.id}"),
+      ("GET", "/lessons?status=pending&learner="),
+      ("GET", "/reports/night-shortfall?instructor_id=1"),
+      ("GET", "/learners/{town.ann.id}/hours?to=2026-12-01"),
+      ("GET", "/locations/{town.location}/sun-times?date=2026-12-01"),
+      ("GET", "/me?limit=1"),
+      ("POST", "{token_path(town.ivy)}?dry_run=true"),
+    ]
+    for (method, path) in requests {
+      reply = admin().call(method, path, "")
+      expect reply.status() == 400 and reply.text_at("code") == "unknown_parameter"
+      expect anonymous().call(method, path, "").status() == 401
+    }
+
+    expect town.ivy.client.get("/me").status() == 200
+  })
+}
+
+fn ids_in(page: Reply) -> List<Int> {
+  List.filled_by(page.int_at("items.size"), i => page.int_at("items.{i}.id"))
+}
+
+test "known parameters work, and the open routes ignore any" {
+  with_server(() => {
+    town = SmallSchool()
+    expect ids_in(admin().get("/certificates?learner_id={town.bo.id}")) == []
+    for path in ["/lessons?", "/lessons?learner_id=&status=&after="] {
+      expect ids_in(admin().get(path)) == [town.pending, town.cosigned]
+    }
+
+    first = admin().get("/lessons?limit=1&")
+    expect ids_in(first) == [town.pending]
+    expect ids_in(admin().get("/lessons?limit=1&after={first.text_at("next")}")) == [town.cosigned]
+
+    for client in [anonymous(), admin()] {
+      link = "/verify/{town.certificate.text_at("code")}?utm_source=mail"
+      expect client.get(link).text_at("status") == "valid"
+      expect client.get("/healthz?x=1").status() == 200
+    }
+  })
+}
