@@ -1,7 +1,8 @@
 // A request has a field or a query parameter that its route doesn't take.
 import keys
-import server/scenarios { Reply, anonymous }
-import ./school { admin, sign, with_server }
+import server/scenarios { Reply, TestClient, anonymous, served_routes }
+import ./denver
+import ./school { admin, sign, with_server, with_token }
 import ./small_school { SmallSchool, all_rows, token_path }
 
 with scenarios
@@ -142,5 +143,74 @@ test "known parameters work, and the open routes ignore any" {
       expect client.get(link).text_at("status") == "valid"
       expect client.get("/healthz?x=1").status() == 200
     }
+  })
+}
+
+// Every name that some route takes, some near misses, and some that are hard to read.
+const parameter_names: List<Text> = [
+  "after", "limit", "role", "from", "to", "status", "learner_id", "instructor_id", "id", "learner",
+  "Limit", "limit%5B%5D", "limit%3D1", "+limit", "", "%ff", "%zz", "%00",
+]
+
+// Returns the names that a route reads, and fails unless it refuses each of the others as unknown.
+// No parameter may have the value that's tried, so a route that reads one has to object to it.
+fn parameters_read(client: TestClient, method: Str, path: Str, body: Str) -> List<Text> {
+  var names = List<Text>()
+  for name in parameter_names {
+    reply = client.call(method, "{path}?{name}=nonsense", body)
+    expect reply.status() == 400
+    if reply.contains("unknown_parameter") {
+      expect denver.refusal(client.call(method, "{path}?&{name}=", body)) == "400 unknown_parameter"
+    } else {
+      names.push(name)
+    }
+  }
+
+  expect denver.refusal(client.call(method, "{path}?dry_run", body)) == "400 unknown_parameter"
+  expect with_token("stranger", "a token that nobody was given")
+      .call(method, "{path}?x=1", body)
+      .status()
+    == 401
+  names
+}
+
+test "no write ignores a query parameter" {
+  set_time_limit(5m)
+  with_server(() => {
+    writes = SmallSchool().writes()
+    rows = all_rows()
+    for write in writes {
+      expect parameters_read(write.caller.client, write.method, write.path, write.body) == []
+    }
+
+    expect all_rows() == rows
+  })
+}
+
+// This finds each route by itself, including any that's added later.
+test "no read that needs a token ignores a query parameter, or refuses one of its own" {
+  set_time_limit(5m)
+  with_server(() => {
+    town = SmallSchool()
+    var taken = List<Text>()
+    for (method, pattern) in served_routes() {
+      if method != "GET" or pattern is "/verify/:code" | "/healthz" { continue }
+      id = if pattern.starts_with("/learners/") { town.ann.id } else { 1 }
+      names = parameters_read(admin(), method, pattern.replace(":id", "{id}"), "")
+      if not names.is_empty() { taken.push("{pattern}?{names.join("&")}") }
+
+      // Bo can't tell Ann's lesson, hours or certificate from ones that don't exist.
+      replies = [id, 99].map(each => town.bo.client.get("{pattern.replace(":id", "{each}")}?x=1"))
+      expect (replies[0].status(), replies[0].body) == (replies[1].status(), replies[1].body)
+    }
+
+    expect taken.sorted() == [
+      "/accounts?after&limit&role",
+      "/certificates?after&limit&status&learner_id",
+      "/lessons?after&limit&status&learner_id&instructor_id",
+      "/locations/:id/sun-times?after&limit&from&to",
+      "/locations?after&limit",
+      "/reports/night-shortfall?after&limit",
+    ]
   })
 }
