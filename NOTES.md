@@ -22,7 +22,7 @@
 16. Only an administrator changes a name.
 17. No two locations have the same name, even when requests arrive together.
 18. Once its revocation or replacement has succeeded, a token changes nothing, even when requests arrive together.
-19. A write with a field that its route doesn't take changes nothing.
+19. A write with a field or a query parameter that its route doesn't take changes nothing.
 
 ## Other rules
 - An account has one role for good, and a location one time zone. Neither can be deleted.
@@ -49,5 +49,6 @@
 - On a certificate, a date's night credit goes to the night minutes that were driven first, and likewise its day credit. That goes by the time that really passed, even if the lessons were in different zones. A lesson that earned nothing is still listed.
 - A certificate's code never has I, O, 0 or 1, which are easily misread.
 - If the school requires no hours, a learner can be certified with no lessons.
+- An unknown query parameter is refused ahead of the caller's role and the body, and the error's `field` names the first one.
 - A body is read as JSON whatever its `Content-Type`, so a form or any other kind gets 400. One that has only spaces isn't empty.
 - A name has at most 200 characters, a reason at most 1,000, and a request's body at most 64 KiB.

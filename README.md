@@ -104,6 +104,8 @@ Once any other token has been revoked or replaced, a write that has it gets 401 
 
 Signing, issuing a certificate, and issuing or revoking a token take an empty body or the JSON `{}`. Any other body gets 400, and so does a field that a route doesn't take.
 
+On every route that needs a token, a query parameter that it doesn't take gets 400 with the code `unknown_parameter`, even if its value is empty. `/verify/:code` and `/healthz` ignore any. A caller without a valid token gets 401, whatever their body or query.
+
 A list comes as `{"items":[…],"next":"…"}`. Pass `next` as `?after=` for the following page, and `?limit=` for a shorter one. An error comes as `{"error":"…"}`, often with a `code` or a `field`. A write that's sent again within a day with the same `Idempotency-Key` header is only done once, except that each request for a token gets a new one.
 
 ## What's checked, and how
@@ -156,7 +158,7 @@ The proofs don't see what a SQL statement does or how a reply is written as JSON
 - Which error refused sun times get, and that none of them is saved.
 - That only `ADMIN_TOKEN` and the stored tokens sign in.
 - That a revoked or replaced token changes nothing. The tests try every route that writes, with a request that's half sent and with one that races the revocation.
-- That a write with a field that its route doesn't take changes nothing. The tests try every route that writes.
+- That a field or a query parameter that a route doesn't take is refused, and changes nothing. The tests try fields on every route that writes, and parameters on every route that needs a token.
 - Who may see or do what. The tests try every route as an outsider, and check that its reply is the same with and without someone else's lesson. Recording a lesson is the exception, as NOTES.md says.
 - That no route reads more into memory as pending and void lessons pile up, and that several long reports can run at once.
 

@@ -115,6 +115,7 @@ test "a mistyped filter or option is refused" {
     for (method, path) in requests {
       reply = admin().call(method, path, "")
       expect reply.status() == 400 and reply.text_at("code") == "unknown_parameter"
+      expect town.bo.client.call(method, path, "").body == reply.body
       expect anonymous().call(method, path, "").status() == 401
     }
 

@@ -1,4 +1,6 @@
 // The steps that every request but a health check goes through, whatever its route.
+import error
+import url
 import server/http { Arrived, OrderSteps }
 import ./access { Bearer }
 
@@ -8,16 +10,42 @@ pub InOrder is http.Order<Bearer> {
   fn answer(self, edit arrived: Arrived<Bearer>, steps: OrderSteps<Bearer>) -> http.Response {
     arrived.require_path()
     route = arrived.require_route()
+
+    // Mail programs add parameters to a link, so an open route ignores them.
     if not route.needs_caller { return arrived.run(steps, route) }
 
-    // This leaves a caller who has no valid token for `run` to refuse.
-    bearer = arrived.caller() else return arrived.run(steps, route)
+    // Someone who has no valid token gets 401, whatever their query.
+    caller = arrived.caller()
+    if caller is none { arrived.require_caller() }
+    check_query(arrived.request().target(), parameters_of(route.writes, arrived.pattern(route)))
 
     // If a request has waited for three seconds, the library looks its token up again. When that's
     // gone, it answers 503, which would invite a retry.
     arrived.run(steps, route) catch e {
-      if e.cause is :not_started { access.check_token(bearer) }
+      if e.cause is :not_started and caller is some(bearer) { access.check_token(bearer) }
       fail e
     }
   }
+}
+
+// The library would ignore a parameter that the handler doesn't read.
+fn check_query(target: Str, known: [Str]) {
+  query = target.cut('?').1 else return
+  for parameter in url.parse_query(query) {
+    if not known.has(parameter.name) {
+      refusal = error.bad_request("isn't a parameter of this route", code: "unknown_parameter")
+      fail error.with_field(refusal, parameter.name)
+    }
+  }
+}
+
+// These are the fields of each handler's query. A route that isn't listed takes none.
+table parameters_of(writes: Bool, pattern: Str) -> List<Str> {
+  false | "/accounts"                => ["role", "after", "limit"]
+  false | "/certificates"            => ["learner_id", "status", "after", "limit"]
+  false | "/lessons"                 => ["learner_id", "instructor_id", "status", "after", "limit"]
+  false | "/locations"               => ["after", "limit"]
+  false | "/locations/:id/sun-times" => ["from", "to", "after", "limit"]
+  false | "/reports/night-shortfall" => ["after", "limit"]
+  _     | _                          => []
 }
