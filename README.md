@@ -160,10 +160,12 @@ The proofs don't see what a SQL statement does or how a reply is written as JSON
 - That a revoked or replaced token changes nothing. The tests try every route that writes, with a request that's half sent and with one that races the revocation.
 - That a field or a query parameter that a route doesn't take is refused, and changes nothing. The tests try fields on every route that writes, and parameters on every route that needs a token.
 - Who may see or do what. The tests try every route as an outsider, and check that its reply is the same with and without someone else's lesson. Recording a lesson is the exception, as NOTES.md says.
-- That no route reads more into memory as pending and void lessons pile up, and that several long reports can run at once.
+- That no route reads more into memory as pending and void lessons pile up, that several long reports can run at once, and that many long logbooks stop neither the report nor new sun times.
 
 The tests also compare each date's credit with a minute-by-minute model, in zones on both sides of UTC, across changes of the clocks and under a polar sun. They crash the server during a write, and race two real copies.
 
 Credit is worked out on each read, so the report's time grows with the lessons that it has to pass over. A page that passed over 10,000 learners with 100 lessons each took 6 seconds and one that passed over 35,000 took 20. The report reads on until its page is full, and a request may take 30 seconds, so it would run out of time behind some 50,000 learners who are done.
 
-A request for sun times checks the valid certificate of each learner who has a lesson there on one of its dates. A year's dates took about a second for 1,000 certificates of 40 lessons each, and up to six while other lessons were being recorded and signed without a pause, since a conflict makes it start again. Other writes wait at most two seconds for it, so with some 2,000 such certificates it may fail on a busy server. Nothing is then saved, and it can be sent again at a quiet time.
+A request for sun times checks the valid certificate of each learner who has a lesson there on one of its dates. A year's dates took about a second for 1,000 certificates of 40 lessons each, and up to six while other lessons were being recorded and signed without a pause, since a conflict makes it start again. Other writes wait at most two seconds for it, so with some 2,000 such certificates it may fail on a busy server. Nothing is then saved, and it can be sent again at a quiet time. The same goes for 200 certificates of 1,500 lessons each, which took three to five seconds. Send such requests one at a time, since together they make each other start again, and get 503 after 30 seconds.
+
+**A logbook should stay under about 50,000 cosigned lessons,** counting one that crosses midnight as two. Any number of learners may have that many, within a request's 30 seconds. But each logbook is read whole, and a request that computes for 250 ms without a pause gets 500. Issuing a certificate worked at 80,000 lessons and failed at 120,000. Hours and the report worked at 120,000 and failed at 200,000, and checking a certificate for a void or new sun times reads the same lessons. One logbook that's too long stops the report when it reaches that learner. These figures depend on the machine.

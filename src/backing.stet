@@ -40,7 +40,8 @@ pub fn keep(edit tx: Tx, user: User, learner_ids: [Int], withdraws: Bool, reason
   certificates.withdraw_all(edit tx, user, broken, reason)
 }
 
-// Returns the learners who have a valid certificate, and a lesson there on any of those dates.
+// Returns the learners who have a valid certificate, and a lesson there on any of those dates, in
+// order of id.
 pub fn certified_learners_at(
   edit tx: Tx,
   user: User,
@@ -53,18 +54,19 @@ pub fn certified_learners_at(
     select learner_id
     from {access.lessons_of(user)} join {access.stretches_of(user)} on stretch.lesson_id = lesson.id
     where stretch.location_id = {location_id} and stretch.date = any({dates}::date[])
+    order by learner_id
     """)
 }
 
 // What a certificate requires, and the lessons that have to meet that.
 data Terms is Row { id: Int, learner_id: Int, required: Requirements, lesson_ids: Set<Int> }
 
-// This many learners' lessons are in memory at once.
-const batch_size = 200
-
 fn find_unbacked(edit tx: Tx, user: User, learner_ids: [Int]) -> List<Int> {
-  var broken = List<Int>()
-  for batch in learner_ids.chunks(batch_size) {
+  var broken = List<Int>(), left = learner_ids
+  while not left.is_empty() {
+    size = hours.batch_size(edit tx, user, left.first_items(hours.learners_per_batch))
+    batch = left[..size]
+    left = left[size..]
     valid = tx.all<Terms>("""
       select id, learner_id, total_hours, night_hours, daily_cap_minutes, lesson_ids
       from {access.visible_certificates(user)}

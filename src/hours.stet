@@ -60,11 +60,33 @@ pub fn hours_and_entries(edit tx: Tx, user: User, id: Int) -> (HoursView, List<E
   (view, entries)
 }
 
+// A request is stopped if it computes for 250 ms without a wait. This many lessons take about 30 ms
+// to decode and add up.
+const lessons_per_batch = 20_000
+
+// A batch never has more learners than this, however few their lessons.
+pub const learners_per_batch = 200
+
+// Returns how many of these learners, from the first, can have their entries read at once. They
+// have to be in order of id. A learner whose logbook is too long for any batch gets their own.
+pub fn batch_size(edit tx: Tx, user: User, learner_ids: [Int]) -> Size {
+  require not learner_ids.is_empty()
+  claim if succeeds { 1 <= result <= learner_ids.size }
+
+  // Pending and void lessons count too, so that this only reads an index.
+  first_left_out = tx.one<Int>("""
+    select learner_id from {access.lessons_of(user)} where learner_id = any({learner_ids})
+    order by learner_id offset {lessons_per_batch} limit 1
+    """)
+    else return learner_ids.size
+  max(learner_ids.count(id => id < first_left_out), 1)
+}
+
 data EntryRow is Row { learner_id: Int, entry: Entry }
 
 // Returns the entries of each learner's cosigned lessons, by date and then earliest lesson first. A
 // learner who has none is left out. Other lessons stay in the database, since one instructor can
-// enter any number.
+// enter any number. Pass no more learners than `batch_size` allows.
 pub fn entries_by_learner(edit tx: Tx, user: User, learner_ids: [Int]) -> Map<Int, List<Entry>> {
   lessons = lesson_views.visible_lessons(user).where(lesson_views.has_status(:cosigned))
   rows = tx.all<EntryRow>("""

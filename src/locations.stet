@@ -20,7 +20,11 @@ pub fn add_routes(edit router: access.Router) {
   router.change("POST /locations", add_location)
   router.change("PATCH /locations/:id", rename_location)
   router.query("GET /locations/:id/sun-times", list_sun_times)
-  router.change("POST /locations/:id/sun-times", supply_sun_times)
+
+  // Without a time limit of its own, only two long corrections could run on a core at once.
+  router.with(http.Options { time_limit: 30s }, group => {
+    group.change("POST /locations/:id/sun-times", supply_sun_times)
+  })
 }
 
 data Location is Json, Row { id: Id<Locations>, name: Text, time_zone: Text }

@@ -115,17 +115,15 @@ fn shortfalls_in(logbooks: [Logbook], required: Requirements) -> List<Shortfall>
   found
 }
 
-// This many learners' lessons are in memory at once.
-const batch_size = 200
-
 // Returns the next learners after that id, in order of id, whether or not they have any lessons.
 fn read_batch(edit tx: Tx, user: User, after: Int) -> List<Logbook> {
-  learners = tx.all<Learner>("""
+  next = tx.all<Learner>("""
     select id, name from {access.learners_with_visible_hours(user)}
-    where id > {after} order by id limit {batch_size}
+    where id > {after} order by id limit {hours.learners_per_batch}
     """)
-  if learners.is_empty() { return [] }
+  if next.is_empty() { return [] }
 
+  learners = next[..hours.batch_size(edit tx, user, next.map(learner => learner.id))]
   ids = learners.map(learner => learner.id)
   certified = requirements.of_certified(edit tx, user, ids)
   var entries = hours.entries_by_learner(edit tx, user, ids)

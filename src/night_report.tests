@@ -106,7 +106,7 @@ const large_school: Sql = """
   """
 
 test "the report misses nobody, and repeats nobody, where one batch of learners ends" {
-  expect batch_size == 200
+  expect hours.learners_per_batch == 200
   test_db.run(main.main, database.Migrations.steps, inserts: [large_school], () => {
     _ = set_requirements(10, 1, 60)
     expect names_in(admin().get(path)) == ["1", "200", "201", "400", "401", "450"]
