@@ -164,7 +164,7 @@ The proofs don't see what a SQL statement does or how a reply is written as JSON
 
 The tests also compare each date's credit with a minute-by-minute model, in zones on both sides of UTC, across changes of the clocks and under a polar sun. They crash the server during a write, and race two real copies.
 
-Credit is worked out on each read, so the report's time grows with the lessons that it has to pass over. A page that passed over 10,000 learners with 100 lessons each took 6 seconds and one that passed over 35,000 took 20. The report reads on until its page is full, and a request may take 30 seconds, so it would run out of time behind some 50,000 learners who are done.
+Credit is worked out on each read, so the report's time grows with the lessons that it has to pass over. It reads on until its page is full, and a request may take 30 seconds. With 100 lessons each, passing over 10,000 learners who are done took 11 seconds, and passing over 25,000 ran out of time and got 504. These figures depend on the machine.
 
 A request for sun times checks the valid certificate of each learner who has a lesson there on one of its dates. A year's dates took about a second for 1,000 certificates of 40 lessons each, and up to six while other lessons were being recorded and signed without a pause, since a conflict makes it start again. Other writes wait at most two seconds for it, so with some 2,000 such certificates it may fail on a busy server. Nothing is then saved, and it can be sent again at a quiet time. The same goes for 200 certificates of 1,500 lessons each, which took three to five seconds. Send such requests one at a time, since together they make each other start again, and get 503 after 30 seconds.
 
