@@ -1,7 +1,7 @@
 # Notes
 
 ## Open questions
-- **Should a corrected name reach a certificate that's already issued?** Here it doesn't, by rule 13: the certificate keeps its names, and an office is told the learner's name as it was issued. To put one right, an administrator withdraws it and issues another. That one has to meet the school's current requirements, so if they've risen, the learner may be unable to get a certificate in their new name.
+None.
 
 ## Rules that must always hold
 1. Nobody is in two lessons at once, even if both are entered at the same moment.
@@ -23,6 +23,7 @@
 17. No two locations have the same name, even when requests arrive together.
 18. Once its revocation or replacement has succeeded, a token changes nothing, even when requests arrive together.
 19. A write with a field or a query parameter that its route doesn't take changes nothing.
+20. A corrected name doesn't reach a certificate that's already issued, and a new certificate has to meet the school's current requirements, even if it replaces a withdrawn one.
 
 ## Other rules
 - An account has one role for good, and a location one time zone. Neither can be deleted.
