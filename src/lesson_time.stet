@@ -42,7 +42,7 @@ fn is_whole_minute(moment: Moment) -> Bool { moment.micros() % 1m.micros() == 0 
 
 // ## What the claims mean
 
-// This has the limits from NOTES.md written out, so that a slip in the code's doesn't change them.
+// This has the limits from README.md written out, so that a slip in the code's doesn't change them.
 spec fn Refusal.applies(self, starts_at: Moment, ends_at: Moment, now: Moment) -> Bool {
   (start, end, minute) = (starts_at.micros(), ends_at.micros(), 60_000_000)
   match self {
