@@ -2,14 +2,14 @@
 """Races corrections of the longest names on two copies of the built server."""
 from concurrent.futures import ThreadPoolExecutor
 
-from school import ADMIN, add_person, call, day, servers, succeed
+from school import ADMIN, add_location, add_person, call, day, servers, set_requirements, succeed, supply_sun
 
 
 def longest(label):
     return str(label).ljust(200, "🚗")
 
 
-def add_location(name, copy=0):
+def try_to_add(name, copy):
     return call(ADMIN, "POST", "/locations", {"name": name, "time_zone": "UTC"}, copy)
 
 
@@ -25,7 +25,7 @@ def race_for_one_name(pool, locations):
     """Odd rounds also try to add a location with that name."""
     for number in range(60):
         name, expected = longest(f"round {number}"), location_names()
-        added = [pool.submit(add_location, name, copy) for copy in range(2) if number % 2]
+        added = [pool.submit(try_to_add, name, copy) for copy in range(2) if number % 2]
         renamed = [pool.submit(rename, id, name, id % 2) for id in locations]
         replies = [request.result() for request in added + renamed]
         refusals = [(status, body.get("code")) for status, body in replies if status >= 300]
@@ -48,8 +48,7 @@ def race_with_lessons(pool, location):
     (instructor_id, instructor), (learner_id, learner) = add_person("instructor"), add_person("learner")
 
     def cosign(date):
-        days = [{"date": date, "sunrise": "07:00", "sunset": "18:00"}]
-        succeed(ADMIN, "POST", f"/locations/{location}/sun-times", {"days": days})
+        assert supply_sun(location, [date])[0] == 204
         times = {"starts_at": f"{date}T17:30:00Z", "ends_at": f"{date}T18:30:00Z"}
         id = succeed(instructor, "POST", "/lessons", {"learner_id": learner_id, "location_id": location, **times})["id"]
         for token in [instructor, learner]:
@@ -66,8 +65,8 @@ def race_with_lessons(pool, location):
 
 
 with servers(copies=2), ThreadPoolExecutor(8) as pool:
-    succeed(ADMIN, "PUT", "/requirements", {"total_hours": 50, "night_hours": 10, "daily_cap_minutes": 120})
-    towns = [add_location(longest(f"town {number}"))[1]["id"] for number in range(6)]
+    set_requirements(50, 10, 120)
+    towns = [add_location(longest(f"town {number}")) for number in range(6)]
     race_for_one_name(pool, towns)
     race_to_swap(pool, *towns[:2])
     race_with_lessons(pool, towns[0])

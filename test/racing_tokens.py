@@ -7,7 +7,7 @@ import threading
 import time
 from concurrent.futures import ThreadPoolExecutor
 
-from school import ADMIN, PORTS, add_person, call, day, servers, succeed
+from school import ADMIN, PORTS, add_location, add_person, call, day, servers, succeed
 
 PSQL = ["psql", "-qAt", os.environ["DATABASE_URL"]]
 
@@ -109,7 +109,7 @@ with servers(copies=2), ThreadPoolExecutor(12) as pool:
     for _ in range(20):
         revoking_each_other(pool)
 
-    towns = [succeed(ADMIN, "POST", "/locations", {"name": f"Town {n}", "time_zone": "UTC"})["id"] for n in range(12)]
+    towns = [add_location(f"Town {n}") for n in range(12)]
     days = {"days": [{"date": day(n), "sunrise": "07:00", "sunset": "18:00"} for n in range(1000)]}
     for _ in range(3):
         writing_on_many_connections(pool, lambda dan, _: (f"/accounts/{dan}/token", None))

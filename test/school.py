@@ -1,4 +1,7 @@
-"""Helpers for the scripts beside this file, which run the built server."""
+"""Runs the built server for the scripts beside this file, and acts on it through its routes.
+
+A helper that writes rows by SQL belongs in loading.py.
+"""
 import contextlib
 import datetime
 import json
@@ -33,25 +36,46 @@ def succeed(*arguments):
     return body
 
 
-def add_person(role):
-    id = succeed(ADMIN, "POST", "/accounts", {"name": "é" * 200, "role": role})["id"]
-    return id, succeed(ADMIN, "POST", f"/accounts/{id}/token")["token"]
+def all_items(path, after=""):
+    """Returns a list's items from all of its pages."""
+    items, page = [], {"next": after}
+    while "next" in page:
+        page = succeed(ADMIN, "GET", f"{path}{'&' if '?' in path else '?'}after={page['next']}")
+        items += page["items"]
+    return items
+
+
+@contextlib.contextmanager
+def timed(what):
+    began = time.monotonic()
+    yield
+    print(f"{what} took {time.monotonic() - began:.2f} s.")
 
 
 def day(number):
     return str(FIRST_DAY + datetime.timedelta(days=number))
 
 
-def run_sql(statements):
-    command = ["psql", "-q", "-v", "ON_ERROR_STOP=1", os.environ["DATABASE_URL"]]
-    subprocess.run(command, check=True, text=True, input=statements)
+def add_person(role):
+    id = succeed(ADMIN, "POST", "/accounts", {"name": "é" * 200, "role": role})["id"]
+    return id, succeed(ADMIN, "POST", f"/accounts/{id}/token")["token"]
 
 
-def load(statements):
-    """Saves rows that the routes would, but skips the database's rules, which would take minutes."""
-    tables = ["lesson", "stretch", "signature"]
-    off, on = ("".join(f"alter table {table} {verb} trigger user;" for table in tables) for verb in ["disable", "enable"])
-    run_sql(f"begin; {off} {statements}; {on} commit; analyze account, sun_time, {', '.join(tables)}")
+def add_location(name="Town", time_zone="UTC"):
+    return succeed(ADMIN, "POST", "/locations", {"name": name, "time_zone": time_zone})["id"]
+
+
+def supply_sun(location, dates, sunset="18:00", **marks):
+    days = [{"date": date, "sunrise": "07:00", "sunset": sunset} for date in dates]
+    return call(ADMIN, "POST", f"/locations/{location}/sun-times", {"days": days, **marks})
+
+
+def set_requirements(total_hours, night_hours, cap):
+    succeed(ADMIN, "PUT", "/requirements", {"total_hours": total_hours, "night_hours": night_hours, "daily_cap_minutes": cap})
+
+
+def certify(learner, copy=0):
+    return call(ADMIN, "POST", f"/learners/{learner}/certificates", copy=copy)
 
 
 def wait_for_server(copy):

@@ -1,10 +1,10 @@
 #!/usr/bin/env python3
 """Runs two copies of the built server on one database. Races them, and sends the largest requests."""
 import os
-import time
 from concurrent.futures import ThreadPoolExecutor
 
-from school import ADMIN, add_person, call, day, run_sql, servers, succeed
+from loading import add_learners, daily
+from school import ADMIN, add_location, add_person, all_items, call, day, servers, set_requirements, succeed, timed
 
 
 def lesson(learner, location, starts_at, ends_at):
@@ -12,7 +12,7 @@ def lesson(learner, location, starts_at, ends_at):
 
 
 def add_location_with_three_years():
-    location = succeed(ADMIN, "POST", "/locations", {"name": "Town", "time_zone": "UTC"})["id"]
+    location = add_location()
     days = [{"date": day(n), "sunrise": "07:00", "sunset": "18:00"} for n in range(1200)]
     path = f"/locations/{location}/sun-times"
     assert call(ADMIN, "POST", path, {"days": days})[0] == 413
@@ -67,47 +67,21 @@ def longest_lesson(location):
 
 def report_of_several_batches(last_learner):
     added = [succeed(ADMIN, "POST", "/accounts", {"name": "New", "role": "learner"})["id"] for _ in range(250)]
-    listed, page = [], {"next": last_learner}
-    while "next" in page:
-        page = succeed(ADMIN, "GET", f"/reports/night-shortfall?after={page['next']}")
-        listed += [line["learner"]["id"] for line in page["items"]]
-    assert listed == added
+    assert [line["learner"]["id"] for line in all_items("/reports/night-shortfall", after=last_learner)] == added
 
 
 def report_of_large_school(location, size):
     """The report's worst case: every learner has 100 lessons, and only the last lacks night hours."""
     first = 1_000_000
-
-    # A lesson has to be committed with its stretches. Checking them all at once would take too much
-    # temporary space, so each day has a transaction of its own.
-    lessons = "".join(f"""
-        with added as (
-          insert into lesson (learner_id, instructor_id, location_id, starts_at, ends_at)
-          select {first} + 2 * n, {first} + 2 * n + 1, {location}, '{day(d)} 17:30Z', '{day(d)} 18:30Z'
-          from generate_series(1, {size}) n returning id)
-        insert into stretch (lesson_id, location_id, date, start_time, end_time)
-          select id, {location}, '{day(d)}', '17:30', '18:30' from added;
-        """ for d in range(100))
-    run_sql(f"""
-        insert into account (id, name, role)
-          select {first} + 2 * n + side, 'Person', (array['learner', 'instructor'])[side + 1]
-          from generate_series(1, {size}) n, generate_series(0, 1) side;
-        {lessons}
-        insert into signature (lesson_id, signer_id)
-          select id, unnest(array[learner_id, instructor_id])
-          from lesson where learner_id > {first} and learner_id < {first} + 2 * {size};
-        analyze account, lesson, stretch, signature, sun_time;
-        """)
-
-    began = time.monotonic()
-    [line] = succeed(ADMIN, "GET", f"/reports/night-shortfall?after={first}")["items"]
-    print(f"The report on {size} learners took {time.monotonic() - began:.2f} s.")
-    assert line["learner"]["id"] == first + 2 * size, line
+    *_, last = add_learners(first, [100] * size, location, daily("17:30", 100), last_is_unsigned=True, under_rules=True)
+    with timed(f"The report on {size} learners"):
+        [line] = succeed(ADMIN, "GET", f"/reports/night-shortfall?after={first - 1}")["items"]
+    assert line["learner"]["id"] == last, line
     assert line["instructors"][0]["pending_lessons"] == 100, line
 
 
 with servers(copies=2):
-    succeed(ADMIN, "PUT", "/requirements", {"total_hours": 50, "night_hours": 10, "daily_cap_minutes": 400})
+    set_requirements(50, 10, 400)
     town = add_location_with_three_years()
     race(town)
     report_of_several_batches(longest_lesson(town))

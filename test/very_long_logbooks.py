@@ -2,15 +2,15 @@
 """Runs the routes that read many learners' lessons on the built server, where each logbook is very long."""
 from concurrent.futures import ThreadPoolExecutor
 
-from school import ADMIN, servers, succeed
-from town import add_learners, certify, move_sunset, open_town, timed
+from loading import add_learners, add_sun_times, daily, drop_constraints
+from school import ADMIN, add_location, certify, day, servers, set_requirements, succeed, supply_sun, timed
 
 
-def long_logbooks_in_a_row():
-    *done, beginner = add_learners(1000, [1500] * 200 + [0])
+def long_logbooks_in_a_row(town):
+    *done, beginner = add_learners(1000, [1500] * 200 + [0], town, daily("17:30", 1500))
     for query in ["", "?limit=1", ""]:
-        status, page = timed("GET", f"/reports/night-shortfall{query}")
-        assert status == 200, page
+        with timed(f"The report{query}"):
+            page = succeed(ADMIN, "GET", f"/reports/night-shortfall{query}")
         assert [(line["learner"]["id"], line["night_minutes_lacking"]) for line in page["items"]] == [(beginner, 600)], page
 
     def minutes_and_certificates(learner):
@@ -19,11 +19,15 @@ def long_logbooks_in_a_row():
         return hours["day_minutes"], hours["night_minutes"], len(valid)
 
     with ThreadPoolExecutor(3) as pool:
-        list(pool.map(certify, done))
-        assert move_sunset(0, "18:05") == (204, None)
+        assert [status for status, _ in pool.map(certify, done)] == [201] * 200
+        with timed("Moving a sunset"):
+            assert supply_sun(town, [day(0)], "18:05") == (204, None)
         assert list(pool.map(minutes_and_certificates, done)) == [(45_005, 44_995, 1)] * 200
 
 
 with servers(copies=1):
-    open_town(dates=1500)
-    long_logbooks_in_a_row()
+    drop_constraints()
+    set_requirements(50, 10, 120)
+    town = add_location()
+    add_sun_times(town, 1500)
+    long_logbooks_in_a_row(town)
