@@ -2,7 +2,7 @@
 """Races corrections of the longest names on two copies of the built server."""
 from concurrent.futures import ThreadPoolExecutor
 
-from school import ADMIN, add_location, add_person, call, day, servers, set_requirements, succeed, supply_sun
+from school import ADMIN, add_location, add_person, call, cosign, day, lesson, servers, set_requirements, succeed, supply_sun
 
 
 def longest(label):
@@ -47,18 +47,15 @@ def race_with_lessons(pool, location):
     """Each lesson is recorded and signed while its two people and its location are renamed."""
     (instructor_id, instructor), (learner_id, learner) = add_person("instructor"), add_person("learner")
 
-    def cosign(date):
+    def drive(date):
         assert supply_sun(location, [date])[0] == 204
-        times = {"starts_at": f"{date}T17:30:00Z", "ends_at": f"{date}T18:30:00Z"}
-        id = succeed(instructor, "POST", "/lessons", {"learner_id": learner_id, "location_id": location, **times})["id"]
-        for token in [instructor, learner]:
-            succeed(token, "POST", f"/lessons/{id}/sign")
+        cosign(instructor, learner, lesson(learner_id, location, f"{date}T17:30:00Z", f"{date}T18:30:00Z"))
 
     for number in range(40):
-        lesson = pool.submit(cosign, day(number))
+        driven = pool.submit(drive, day(number))
         for path in [f"/locations/{location}", f"/accounts/{instructor_id}", f"/accounts/{learner_id}"] * 2:
             succeed(ADMIN, "PATCH", path, {"name": longest(number)}, 1)
-        lesson.result()
+        driven.result()
 
     hours = succeed(learner, "GET", f"/learners/{learner_id}/hours")
     assert (hours["learner"]["name"], hours["day_minutes"], hours["night_minutes"]) == (longest(39), 1200, 1200), hours

@@ -36,9 +36,9 @@ def succeed(*arguments):
     return body
 
 
-def all_items(path, after=""):
+def all_items(path):
     """Returns a list's items from all of its pages."""
-    items, page = [], {"next": after}
+    items, page = [], {"next": ""}
     while "next" in page:
         page = succeed(ADMIN, "GET", f"{path}{'&' if '?' in path else '?'}after={page['next']}")
         items += page["items"]
@@ -68,6 +68,19 @@ def add_location(name="Town", time_zone="UTC"):
 def supply_sun(location, dates, sunset="18:00", **marks):
     days = [{"date": date, "sunrise": "07:00", "sunset": sunset} for date in dates]
     return call(ADMIN, "POST", f"/locations/{location}/sun-times", {"days": days, **marks})
+
+
+def lesson(learner, location, starts_at, ends_at):
+    """Returns the body that records it."""
+    return {"learner_id": learner, "location_id": location, "starts_at": starts_at, "ends_at": ends_at}
+
+
+def cosign(instructor, learner, body):
+    """Records a lesson, signs it with both tokens, and returns its id."""
+    id = succeed(instructor, "POST", "/lessons", body)["id"]
+    for token in [instructor, learner]:
+        succeed(token, "POST", f"/lessons/{id}/sign")
+    return id
 
 
 def set_requirements(total_hours, night_hours, cap):

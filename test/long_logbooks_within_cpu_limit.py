@@ -1,5 +1,5 @@
 #!/usr/bin/env python3
-"""Runs the routes that read many learners' lessons on the built server, where each logbook is very long."""
+"""Checks that many long logbooks in a row don't take the report or new sun times past a request's CPU limit."""
 from concurrent.futures import ThreadPoolExecutor
 
 from loading import add_learners, add_sun_times, daily, drop_constraints

@@ -1,8 +1,6 @@
 #!/usr/bin/env python3
-"""Reads hours and the report from the built server, where there are very many lessons."""
-from concurrent.futures import ThreadPoolExecutor
-
-from loading import add_learners, add_sun_times, daily, load_without_rules
+"""Checks that very many void lessons neither stop nor change a learner's hours and the report."""
+from loading import add_sun_times, load_without_rules
 from school import ADMIN, add_location, add_person, day, servers, set_requirements, succeed
 
 
@@ -22,19 +20,8 @@ def flood_of_false_entries(town):
     assert [succeed(caller, "GET", path) for caller, path in reads] == before
 
 
-def long_reports_at_once(town):
-    """Each report passes over 1,000 learners who are done. Of nine, some core has to serve three."""
-    first = 1_000_000
-    *_, beginner = add_learners(first, [100] * 1000 + [0], town, daily("23:30", 100))
-    with ThreadPoolExecutor(9) as pool:
-        pages = list(pool.map(lambda _: succeed(ADMIN, "GET", f"/reports/night-shortfall?after={first - 1}"), range(9)))
-    for page in pages:
-        assert [line["learner"]["id"] for line in page["items"]] == [beginner], page
-
-
 with servers(copies=1):
     set_requirements(50, 10, 400)
     town = add_location()
-    add_sun_times(town, 101)
+    add_sun_times(town, 1)
     flood_of_false_entries(town)
-    long_reports_at_once(town)
