@@ -1,5 +1,6 @@
 import keys
-import server/scenarios { TestClient, anonymous }
+import server/scenarios { anonymous }
+import ./replies { names_in }
 import ./school { add_admin, add_instructor, add_learner, admin, with_server, with_token }
 
 with scenarios
@@ -75,18 +76,13 @@ test "nobody issues or revokes a token for account 1" {
   })
 }
 
-fn names_listed(client: TestClient, query: Str = "") -> List<Text> {
-  page = client.get("/accounts{query}")
-  List.filled_by(page.int_at("items.size"), i => page.text_at("items.{i}.name"))
-}
-
 test "learners and instructors see each other, but not their peers" {
   with_server(() => {
     (ann, ivy) = (add_learner("Ann"), add_instructor("Ivy"))
     _ = (add_learner("Bo"), add_instructor("Jon"))
-    expect names_listed(ann.client) == ["Ann", "Ivy", "Jon"]
-    expect names_listed(ivy.client) == ["Ann", "Ivy", "Bo"]
-    expect names_listed(ivy.client, "?role=instructor") == ["Ivy"]
-    expect names_listed(admin(), "?role=instructor") == ["Ivy", "Jon"]
+    expect names_in(ann.client.get("/accounts")) == ["Ann", "Ivy", "Jon"]
+    expect names_in(ivy.client.get("/accounts")) == ["Ann", "Ivy", "Bo"]
+    expect names_in(ivy.client.get("/accounts?role=instructor")) == ["Ivy"]
+    expect names_in(admin().get("/accounts?role=instructor")) == ["Ivy", "Jon"]
   })
 }

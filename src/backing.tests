@@ -2,11 +2,11 @@ import json
 import keys
 import tasks
 import server/scenarios { Reply, TestClient }
-import ./denver {
-  certify, lesson_ids, local, minutes_by_lesson, minutes_of, read_again, refusal, verify,
-}
+import ./denver
+import ./replies { ids_in, minutes_by_lesson, refusal }
 import ./school {
-  Person, SunEntry, add_learner, cosign, admin, record, set_requirements, sign, void, with_server,
+  Person, SunEntry, add_learner, admin, certify, cosign, day_and_night, hours_of, in_denver,
+  read_again, record, set_requirements, sign, verify, void, with_server, withdraw,
 }
 
 with scenarios
@@ -22,7 +22,7 @@ test "a void that leaves a certificate backed goes through, marked or not, and d
     town = denver.open()
     issued = certify(town.ann)
     voided = if each(true, false) { void_marked(admin(), town.a) } else { void(admin(), town.a) }
-    expect voided.status() == 200 and minutes_of(town.ann) == "110/100"
+    expect voided.status() == 200 and day_and_night(town.ann) == (110, 100)
     expect read_again(issued).body == issued.body
   })
 }
@@ -30,10 +30,11 @@ test "a void that leaves a certificate backed goes through, marked or not, and d
 test "a later lesson doesn't back a certificate, so a void is refused unless it withdraws that" {
   with_server(() => {
     (town, meg) = (denver.open(), school.add_admin("Meg"))
-    e = record(town.ivy, town.ann, town.id, local("03T10:00"), local("03T12:00")).int_at("id")
+    e = record(town.ivy, town.ann, town.id, in_denver("03T10:00"), in_denver("03T12:00"))
+      .int_at("id")
     issued = certify(town.ann)
     _ = (sign(town.ivy, e), sign(town.ann, e))
-    expect minutes_of(town.ann) == "230/100" and lesson_ids(issued).size == 4
+    expect day_and_night(town.ann) == (230, 100) and ids_in(issued, "lessons").size == 4
 
     expect void(town.joe.client, town.d).status() == 403
     expect void_marked(town.joe.client, town.d).status() == 403
@@ -49,8 +50,8 @@ test "a later lesson doesn't back a certificate, so a void is refused unless it 
     new = certify(town.ann)
     expect new.text_at("code") != issued.text_at("code")
     expect (new.int_at("hours.day_minutes"), new.int_at("hours.night_minutes")) == (170, 100)
-    expect lesson_ids(new) == [town.a, town.b, town.c, e]
-    expect minutes_by_lesson(new, "credited") == ["50/0", "0/40", "0/60", "120/0"]
+    expect ids_in(new, "lessons") == [town.a, town.b, town.c, e]
+    expect minutes_by_lesson(new, "credited") == [(50, 0), (0, 40), (0, 60), (120, 0)]
     expect verify(issued).text_at("status") == "withdrawn"
   })
 }
@@ -63,7 +64,7 @@ test "a void is judged by the certificate's requirements and cap, whatever the s
     expect refusal(void(admin(), town.d)) == "409 breaks_certificate"
     expect void(admin(), town.a).status() == 200
 
-    pending = record(town.ivy, town.ann, town.id, local("03T10:00"), local("03T12:00"))
+    pending = record(town.ivy, town.ann, town.id, in_denver("03T10:00"), in_denver("03T12:00"))
     expect void_marked(town.ann.client, pending.int_at("id")).status() == 200
     expect refusal(certify(town.ann)) == "409 already_certified"
   })
@@ -110,7 +111,7 @@ fn move_sunsets(location: Int, sunsets: [Str], is_marked: Bool = false) -> Reply
 fn add_dusk_learner(name: Str, location: Int) -> Person {
   (instructor, learner) = (school.add_instructor("Instructor of {name}"), add_learner(name))
   for day in 3..=4 {
-    _ = cosign(instructor, learner, location, local("0{day}T16:00"), local("0{day}T17:30"))
+    _ = cosign(instructor, learner, location, in_denver("0{day}T16:00"), in_denver("0{day}T17:30"))
   }
 
   learner
@@ -121,7 +122,7 @@ test "a request's sun times are judged together, and withdraw just the certifica
     town = denver.open()
     bo = add_dusk_learner("Bo", town.id)
     (of_ann, of_bo) = (certify(town.ann), certify(bo))
-    expect minutes_of(bo) == "120/60"
+    expect day_and_night(bo) == (120, 60)
 
     saved = admin().get("/locations/{town.id}/sun-times").body
     expect refusal(move_sunsets(town.id, ["06 17:00", "03 17:01"])) == "409 breaks_certificate"
@@ -130,7 +131,7 @@ test "a request's sun times are judged together, and withdraw just the certifica
 
     expect move_sunsets(town.id, ["03 17:10", "04 16:50"], each(false, true)).status() == 204
     expect read_again(of_bo).body == of_bo.body
-    expect minutes_by_lesson(of_bo, "credited") == ["60/30", "60/30"]
+    expect minutes_by_lesson(of_bo, "credited") == [(60, 30), (60, 30)]
 
     expect move_sunsets(town.id, ["04 17:00"], is_marked: true).status() == 204
     expect read_again(of_bo).text_at("withdrawal_reason") == "Sun times were corrected."
@@ -140,7 +141,7 @@ test "a request's sun times are judged together, and withdraw just the certifica
     expect report.int_at("items.0.night_minutes_lacking") == 10
 
     expect move_sunsets(town.id, ["03 17:00"]).status() == 204
-    expect denver.hours_of(bo).json_at("is_complete") == "true"
+    expect hours_of(bo).json_at("is_complete") == "true"
     expect verify(of_bo).text_at("status") == "withdrawn"
   })
 }
@@ -149,7 +150,7 @@ test "a refusal says how many valid certificates would break, and gives the lowe
   with_server(() => {
     town = denver.open()
     learners = ["Bo", "Cy", "Di"].map(name => add_dusk_learner(name, town.id))
-    _ = (certify(town.ann), denver.withdraw(admin(), certify(learners[0])))
+    _ = (certify(town.ann), withdraw(admin(), certify(learners[0])))
     expect (certify(learners[2]).int_at("id"), certify(learners[1]).int_at("id")) == (3, 4)
     expect move_sunsets(town.id, ["03 17:01"])
       .text_at("error")

@@ -1,17 +1,14 @@
 import json
 import keys
 import server/db
-import server/scenarios { Reply, anonymous, fill_in_path, served_routes }
+import server/scenarios { anonymous, fill_in_path, served_routes }
 import server/test_db
-import ./denver { certify, verify }
-import ./school { add_learner, admin, set_requirements, with_server }
+import ./denver
+import ./replies { ids_in }
+import ./school { add_learner, admin, certify, set_requirements, verify, with_server }
 
 with scenarios
 with Keys, keys.KeyChecks = school.fake_keys()
-
-fn ids_in(page: Reply) -> List<Int> {
-  List.filled_by(page.int_at("items.size"), i => page.int_at("items.{i}.id"))
-}
 
 test "only its learner and the administrators can read or list a certificate" {
   with_server(() => {

@@ -2,11 +2,12 @@ import keys
 import tasks
 import server/scenarios { wait }
 import server/test_db
-import ./denver {
-  certify, hours_of, lesson_ids, local, minutes_by_lesson, minutes_of, read_again, refusal, verify,
-  withdraw,
+import ./denver
+import ./replies { ids_in, minutes_by_lesson, refusal }
+import ./school {
+  add_learner, admin, certify, cosign, day_and_night, hours_of, in_denver, read_again,
+  set_requirements, sign, verify, with_server, withdraw,
 }
-import ./school { add_learner, admin, cosign, set_requirements, sign, with_server }
 
 with scenarios
 with Keys, keys.KeyChecks = school.fake_keys()
@@ -23,10 +24,11 @@ test "an administrator certifies a learner once, when their hours are complete" 
 
     issued = certify(town.ann)
     expect issued.status() == 201
-    expect issued.json_at("hours") == hours_of(town.ann).body and minutes_of(town.ann) == "110/100"
-    expect lesson_ids(issued) == [town.a, town.b, town.c, town.d]
-    expect minutes_by_lesson(issued, "driven") == ["60/0", "60/40", "0/60", "60/0"]
-    expect minutes_by_lesson(issued, "credited") == ["50/0", "0/40", "0/60", "60/0"]
+    expect issued.json_at("hours") == hours_of(town.ann).body
+      and day_and_night(town.ann) == (110, 100)
+    expect ids_in(issued, "lessons") == [town.a, town.b, town.c, town.d]
+    expect minutes_by_lesson(issued, "driven") == [(60, 0), (60, 40), (0, 60), (60, 0)]
+    expect minutes_by_lesson(issued, "credited") == [(50, 0), (0, 40), (0, 60), (60, 0)]
 
     expect refusal(certify(town.ann)) == "409 already_certified"
     expect certify(town.ivy).status() == 404
@@ -76,13 +78,16 @@ test "a date's credit goes to what was really driven first, whatever the local c
     (town, bo) = (denver.open(), add_learner("Bo"))
     boston = school.add_location("Boston", "America/New_York")
     _ = (school.supply_sun(boston, ["2026-12-03"], "07:00", "17:00"), set_requirements(1, 0, 70))
-    later = cosign(town.ivy, bo, town.id, local("03T10:00"), local("03T11:00"))
+    later = cosign(town.ivy, bo, town.id, in_denver("03T10:00"), in_denver("03T11:00"))
     earlier = cosign(town.joe, bo, boston, "2026-12-03T11:00:00-05:00", "2026-12-03T12:00:00-05:00")
-    _ = school.void(admin(), cosign(town.ivy, bo, town.id, local("03T07:00"), local("03T08:00")))
+    _ = school.void(
+      admin(),
+      cosign(town.ivy, bo, town.id, in_denver("03T07:00"), in_denver("03T08:00")),
+    )
 
     issued = certify(bo)
-    expect lesson_ids(issued) == [earlier, later]
-    expect minutes_by_lesson(issued, "credited") == ["60/0", "10/0"]
+    expect ids_in(issued, "lessons") == [earlier, later]
+    expect minutes_by_lesson(issued, "credited") == [(60, 0), (10, 0)]
   })
 }
 
@@ -180,7 +185,7 @@ test "a learner keeps their certificate's requirements and cap until it's withdr
     expect refusal(certify(ann)) == "409 already_certified"
 
     expect withdraw(admin(), issued).status() == 200
-    expect minutes_of(ann) == "30/90"
+    expect day_and_night(ann) == (30, 90)
     expect admin().get("/reports/night-shortfall").int_at("items.0.night_minutes_lacking") == 210
     expect verify(issued).int_at("requirements.total_hours") == 3
     expect refusal(certify(ann)) == "409 not_complete"

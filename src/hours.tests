@@ -1,17 +1,12 @@
 import keys
 import server/scenarios
 import ./school {
-  Person, add_instructor, add_learner, add_town, admin, cosign, record, set_requirements, sign,
-  supply_sun, void, with_server,
+  Person, add_instructor, add_learner, add_town, admin, cosign, day_and_night, hours_of, record,
+  set_requirements, sign, supply_sun, void, with_server,
 }
 
 with scenarios
 with Keys, keys.KeyChecks = school.fake_keys()
-
-fn day_and_night(learner: Person) -> (Int, Int) {
-  hours = learner.client.get("/learners/{learner.id}/hours")
-  (hours.int_at("day_minutes"), hours.int_at("night_minutes"))
-}
 
 test "a lesson earns credit from its second signature until it's voided" {
   with_server(() => {
@@ -39,7 +34,7 @@ test "a lesson that crosses midnight is capped on each date, along with that dat
     _ = cosign(jon, ann, city, "01T09:00", "01T11:00")
     _ = cosign(jon, add_learner("Bo"), city, "01T20:00", "01T21:00")
 
-    hours = ann.client.get("/learners/{ann.id}/hours")
+    hours = hours_of(ann)
     expect hours.json_at("dates.0")
       == `{"date":"2027-02-01","driven":{"day":120,"night":30},"credited":{"day":90,"night":30}}`
     expect hours.json_at("dates.1")
@@ -48,7 +43,7 @@ test "a lesson that crosses midnight is capped on each date, along with that dat
     expect hours.int_at("night_minutes_lacking") == 30 and hours.json_at("is_complete") == "false"
 
     _ = cosign(ivy, ann, town, "03T06:30", "03T07:00")
-    expect ann.client.get("/learners/{ann.id}/hours").json_at("is_complete") == "true"
+    expect hours_of(ann).json_at("is_complete") == "true"
   })
 }
 
@@ -98,7 +93,7 @@ test "an hour that repeats before midnight can be driven twice, under that date'
     _ = cosign(ivy, ann, santiago, "2026-04-04T23:00:00-03:00", "2026-04-04T23:30:00-03:00")
     _ = cosign(ivy, ann, santiago, "2026-04-04T23:30:00-03:00", "2026-04-05T00:10:00-04:00")
 
-    hours = ann.client.get("/learners/{ann.id}/hours")
+    hours = hours_of(ann)
     expect hours.json_at("dates.0")
       == `{"date":"2026-04-04","driven":{"day":0,"night":120},"credited":{"day":0,"night":100}}`
     expect hours.json_at("dates.1")

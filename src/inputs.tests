@@ -1,7 +1,7 @@
 // A request has a field or a query parameter that its route doesn't take.
 import keys
-import server/scenarios { Reply, TestClient, anonymous, served_routes }
-import ./denver
+import server/scenarios { TestClient, anonymous, served_routes }
+import ./replies { ids_in, refusal }
 import ./school { admin, sign, with_server, with_token }
 import ./small_school { SmallSchool, all_rows, token_path }
 
@@ -123,10 +123,6 @@ test "a mistyped filter or option is refused" {
   })
 }
 
-fn ids_in(page: Reply) -> List<Int> {
-  List.filled_by(page.int_at("items.size"), i => page.int_at("items.{i}.id"))
-}
-
 test "known parameters work, and the open routes ignore any" {
   with_server(() => {
     town = SmallSchool()
@@ -161,13 +157,13 @@ fn parameters_read(client: TestClient, method: Str, path: Str, body: Str) -> Lis
     reply = client.call(method, "{path}?{name}=nonsense", body)
     expect reply.status() == 400
     if reply.contains("unknown_parameter") {
-      expect denver.refusal(client.call(method, "{path}?&{name}=", body)) == "400 unknown_parameter"
+      expect refusal(client.call(method, "{path}?&{name}=", body)) == "400 unknown_parameter"
     } else {
       names.push(name)
     }
   }
 
-  expect denver.refusal(client.call(method, "{path}?dry_run", body)) == "400 unknown_parameter"
+  expect refusal(client.call(method, "{path}?dry_run", body)) == "400 unknown_parameter"
   expect with_token("stranger", "a token that nobody was given")
       .call(method, "{path}?x=1", body)
       .status()

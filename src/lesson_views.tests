@@ -1,5 +1,6 @@
 import keys
-import server/scenarios { TestClient }
+import server/scenarios
+import ./replies { ids_in }
 import ./school { add_instructor, add_learner, add_town, admin, record, supply_sun, with_server }
 
 with scenarios
@@ -23,11 +24,6 @@ test "a lesson shows its day and night minutes on each local date" {
   })
 }
 
-fn ids_listed(client: TestClient, query: Str = "") -> List<Int> {
-  page = client.get("/lessons{query}")
-  List.filled_by(page.int_at("items.size"), i => page.int_at("items.{i}.id"))
-}
-
 test "people see only their own lessons, latest first, and an administrator sees them all" {
   with_server(() => {
     (ivy, jon) = (add_instructor("Ivy"), add_instructor("Jon"))
@@ -36,11 +32,13 @@ test "people see only their own lessons, latest first, and an administrator sees
     _ = record(ivy, bo, town, "03T09:00", "03T10:00")
     _ = record(jon, ann, town, "01T09:00", "01T10:00")
 
-    expect ids_listed(admin()) == [2, 1, 3]
-    expect ids_listed(ann.client) == [1, 3] and ids_listed(ivy.client) == [2, 1]
-    expect ids_listed(ivy.client, "?learner_id={ann.id}") == [1]
-    expect ids_listed(admin(), "?instructor_id={jon.id}") == [3]
-    expect ids_listed(admin(), "?after={admin().get("/lessons?limit=1").text_at("next")}") == [1, 3]
+    expect ids_in(admin().get("/lessons")) == [2, 1, 3]
+    expect ids_in(ann.client.get("/lessons")) == [1, 3]
+      and ids_in(ivy.client.get("/lessons")) == [2, 1]
+    expect ids_in(ivy.client.get("/lessons?learner_id={ann.id}")) == [1]
+    expect ids_in(admin().get("/lessons?instructor_id={jon.id}")) == [3]
+    next = admin().get("/lessons?limit=1").text_at("next")
+    expect ids_in(admin().get("/lessons?after={next}")) == [1, 3]
     expect bo.client.get("/lessons/1").status() == 404
     expect jon.client.get("/lessons/1").status() == 404
   })

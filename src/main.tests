@@ -4,9 +4,9 @@ import server/access_test { Customer }
 import server/request_search
 import server/scenarios { fill_in_path, kill, served_routes, start }
 import server/test_db
-import ./denver
 import ./school {
-  Person, add_instructor, add_learner, add_town, admin, cosign, record, sign, void, with_server,
+  Person, add_instructor, add_learner, add_town, admin, certify, cosign, record, sign, void,
+  with_server, withdraw,
 }
 
 with scenarios
@@ -37,8 +37,8 @@ fn set_up_pair(name: Str) -> Customer {
   _ = school.set_requirements(2, 1, 60)
   _ = cosign(instructor, learner, town, "01T17:30", "01T18:30")
   _ = cosign(instructor, learner, town, "02T17:30", "02T18:30")
-  _ = denver.withdraw(admin(), denver.certify(learner), "Issued to {name} by mistake")
-  issued = denver.certify(learner)
+  _ = withdraw(admin(), certify(learner), "Issued to {name} by mistake")
+  issued = certify(learner)
   next = learner.client.get("/certificates?limit=1").text_at("next")
   _ = learner.client.get("/certificates?after={next}")
   _ = learner.client.get("/certificates/{issued.int_at("id")}")

@@ -4,7 +4,7 @@ import json
 import keys
 import time
 import server/scenarios
-import ./denver
+import ./replies { ids_in, refusal }
 import ./school { Person, add_instructor, add_learner, admin, rename, with_server }
 
 with scenarios
@@ -289,7 +289,7 @@ fn World.act(edit self, action: Action) {
     :rename_place(place, word) => {
       reply = rename(admin(), "/locations/{@places[Int(place)]}", word.name)
       if Place.all.any(other => other != place and @model.place_names[Int(other)] == word.name) {
-        expect denver.refusal(reply) == "409 name_taken"
+        expect refusal(reply) == "409 name_taken"
         return
       }
 
@@ -315,7 +315,7 @@ fn World.certify(edit self, which: Which) {
   } else {
     own = @model.lessons.filter(lesson => lesson.booking.learner == which and lesson.is_cosigned())
     lesson_ids = own.sorted_by(lesson => lesson.booking.start()).map(lesson => lesson.id)
-    expect denver.lesson_ids(reply) == lesson_ids
+    expect ids_in(reply, "lessons") == lesson_ids
     @model.certificates[which] = Certificate {
       id: reply.int_at("id"),
       code: reply.text_at("code"),
@@ -328,7 +328,7 @@ fn World.certify(edit self, which: Which) {
 
 fn World.compare(self) {
   valid = admin().get("/certificates?status=valid")
-  expect Set.of(List.filled_by(valid.int_at("items.size"), i => valid.int_at("items.{i}.id")))
+  expect Set.of(ids_in(valid))
     == Set.of(@model.certificates.values().map(certificate => certificate.id))
 
   for _, certificate in @model.certificates {

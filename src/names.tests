@@ -2,10 +2,12 @@
 import keys
 import tasks
 import server/scenarios { anonymous, kill, start }
-import ./denver { certify, hours_of, local, minutes_of, read_again, refusal, verify }
+import ./denver
+import ./replies { names_in, refusal }
 import ./school {
-  Person, add_admin, add_instructor, add_learner, add_location, admin, cosign, record, rename, sign,
-  with_server,
+  Person, add_admin, add_instructor, add_learner, add_location, admin, certify, cosign,
+  day_and_night, hours_of, in_denver, read_again, record, rename, sign, verify, with_server,
+  withdraw,
 }
 
 with scenarios
@@ -22,8 +24,8 @@ fn Misspelled.new() -> Misspelled {
   _ = school.supply_sun(denvr, ["2026-12-01", "2026-12-02"], "07:00", "17:00")
   _ = school.set_requirements(3, 1, 120)
 
-  _ = cosign(ivy, anne, denvr, local("01T16:00"), local("01T17:30"))
-  pending = record(ivy, anne, denvr, local("02T10:00"), local("02T11:00")).int_at("id")
+  _ = cosign(ivy, anne, denvr, in_denver("01T16:00"), in_denver("01T17:30"))
+  pending = record(ivy, anne, denvr, in_denver("02T10:00"), in_denver("02T11:00")).int_at("id")
   _ = sign(ivy, pending)
   Misspelled { anne, ivy, denvr, boulder, pending }
 }
@@ -45,7 +47,7 @@ test "a learner's new name shows at once, and she keeps her token and her hours"
     expect town.anne.client.get("/me").body == renamed.body
     expect town.ivy.client.get("/accounts").json_at("items.0") == renamed.body
     expect hours_of(town.anne).text_at("learner.name") == "Ann Smith"
-    expect minutes_of(town.anne) == "60/30"
+    expect day_and_night(town.anne) == (60, 30)
 
     report = admin().get("/reports/night-shortfall")
     expect report.text_at("items.0.learner.name") == "Ann Smith"
@@ -67,7 +69,7 @@ test "an instructor's new name covers her earlier lessons, and her signatures st
     expect admin().get("/lessons").body == lessons
 
     expect sign(town.anne, town.pending).text_at("status") == "cosigned"
-    expect minutes_of(town.anne) == "120/30"
+    expect day_and_night(town.anne) == (120, 30)
   })
 }
 
@@ -176,7 +178,7 @@ test "a certificate keeps the names that it was issued with, and the next one ha
     expect hours_of(town.ann).text_at("learner.name") == "Ann Smith"
     expect read_again(issued).body == issued.body and verify(issued).body == checked
 
-    _ = denver.withdraw(admin(), issued)
+    _ = withdraw(admin(), issued)
     next = certify(town.ann)
     expect next.text_at("hours.learner.name") == "Ann Smith"
     expect next.text_at("lessons.0.instructor.name") == "Ivy Lee"
@@ -198,15 +200,10 @@ test "a correction undoes no signature or revocation that arrives with it" {
     }))
 
     expect statuses == [200, 200, 200, 204]
-    expect minutes_of(town.anne) == "120/30"
+    expect day_and_night(town.anne) == (120, 30)
     expect town.ivy.client.get("/me").status() == 401
     expect admin().get("/accounts").text_at("items.2.name") == "Ivy Núñez-Lee"
   })
-}
-
-fn location_names() -> List<Text> {
-  page = admin().get("/locations")
-  List.filled_by(page.int_at("items.size"), i => page.text_at("items.{i}.name"))
 }
 
 test "of two locations that ask for one name together, one gets it and the other keeps its own" {
@@ -217,7 +214,8 @@ test "of two locations that ask for one name together, one gets it and the other
     replies = simulate(only: [], () => tasks.map_index(2, i => rename(admin(), paths[i], "Denver")))
     winner = if replies[0].status() == 200 { 0 } else { 1 }
     expect replies[winner].status() == 200 and refusal(replies[1 - winner]) == "409 name_taken"
-    expect location_names() == if winner == 0 { ["Denver", "Boulder"] } else { ["Denvr", "Denver"] }
+    expect names_in(admin().get("/locations"))
+      == if winner == 0 { ["Denver", "Boulder"] } else { ["Denvr", "Denver"] }
   })
 }
 
@@ -231,10 +229,11 @@ test "of a correction and a new location that ask for one name together, one get
     }))
 
     if replies[0].status() == 200 {
-      expect refusal(replies[1]) == "409 name_taken" and location_names() == ["Denver", "Boulder"]
+      expect refusal(replies[1]) == "409 name_taken"
+        and names_in(admin().get("/locations")) == ["Denver", "Boulder"]
     } else {
       expect refusal(replies[0]) == "409 name_taken" and replies[1].status() == 201
-      expect location_names() == ["Denvr", "Boulder", "Denver"]
+      expect names_in(admin().get("/locations")) == ["Denvr", "Boulder", "Denver"]
     }
   })
 }
@@ -243,10 +242,11 @@ test "two locations that ask for each other's names together are both refused" {
   set_time_limit(5m)
   with_server(() => {
     town = Misspelled()
-    (paths, names) = ([location(town.denvr), location(town.boulder)], location_names())
+    (paths, names) =
+      ([location(town.denvr), location(town.boulder)], names_in(admin().get("/locations")))
     replies =
       simulate(only: [], () => tasks.map_index(2, i => rename(admin(), paths[i], names[1 - i])))
     expect replies.all(reply => refusal(reply) == "409 name_taken")
-    expect location_names() == names
+    expect names_in(admin().get("/locations")) == names
   })
 }

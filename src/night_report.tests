@@ -1,9 +1,10 @@
 import keys
 import server/db { Schema }
-import server/scenarios { Reply }
+import server/scenarios
 import server/test_db
 import ./database
 import ./main
+import ./replies { learners_in }
 import ./school {
   add_instructor, add_learner, add_town, admin, cosign, record, set_requirements, void, with_server,
 }
@@ -12,10 +13,6 @@ with scenarios
 with Keys, keys.KeyChecks = school.fake_keys()
 
 const path: Str = "/reports/night-shortfall"
-
-fn names_in(page: Reply) -> List<Text> {
-  List.filled_by(page.int_at("items.size"), i => page.text_at("items.{i}.learner.name"))
-}
 
 test "the report has those who lack night credit, even by a minute or for want of a signature" {
   with_server(() => {
@@ -27,13 +24,13 @@ test "the report has those who lack night credit, even by a minute or for want o
     beginner = add_learner("Beginner")
 
     report = admin().get(path)
-    expect names_in(report) == ["Nearly", "Unsigned", "Beginner"]
+    expect learners_in(report) == ["Nearly", "Unsigned", "Beginner"]
     expect report.int_at("items.0.night_minutes_lacking") == 1
     expect report.json_at("items.2.instructors") == "[]"
     expect ivy.client.get(path).status() == 403 and beginner.client.get(path).status() == 403
 
     _ = set_requirements(10, 1, 59)
-    expect names_in(admin().get(path)) == ["Done", "Nearly", "Unsigned", "Beginner"]
+    expect learners_in(admin().get(path)) == ["Done", "Nearly", "Unsigned", "Beginner"]
     _ = set_requirements(10, 0, 60)
     expect admin().get(path).body == `{"items":[]}`
   })
@@ -70,9 +67,9 @@ test "the report's pages skip those who are done, and end with the last who isn'
     }
 
     first = admin().get("{path}?limit=2")
-    expect names_in(first) == ["Lacking 1", "Lacking 2"]
+    expect learners_in(first) == ["Lacking 1", "Lacking 2"]
     last = admin().get("{path}?limit=1&after={first.text_at("next")}")
-    expect names_in(last) == ["Lacking 3"] and not last.contains(`"next"`)
+    expect learners_in(last) == ["Lacking 3"] and not last.contains(`"next"`)
   })
 }
 
@@ -82,7 +79,7 @@ test "an empty `after` gives the report's first page, and one that isn't a numbe
     expect admin().get("{path}?after=").status() == 200
     expect admin().get("{path}?after=").body == admin().get(path).body
     expect admin().get("{path}?after=&limit=1").body == admin().get("{path}?limit=1").body
-    expect names_in(admin().get("{path}?after=&limit=1")) == ["Ann"]
+    expect learners_in(admin().get("{path}?after=&limit=1")) == ["Ann"]
     expect admin().get("{path}?after=x").status() == 400
   })
 }
@@ -109,11 +106,11 @@ test "the report misses nobody, and repeats nobody, where one batch of learners 
   expect hours.learners_per_batch == 200
   test_db.run(main.main, database.Migrations.steps, inserts: [large_school], () => {
     _ = set_requirements(10, 1, 60)
-    expect names_in(admin().get(path)) == ["1", "200", "201", "400", "401", "450"]
+    expect learners_in(admin().get(path)) == ["1", "200", "201", "400", "401", "450"]
 
     first = admin().get("{path}?limit=2")
-    expect names_in(first) == ["1", "200"]
+    expect learners_in(first) == ["1", "200"]
     rest = admin().get("{path}?after={first.text_at("next")}")
-    expect names_in(rest) == ["201", "400", "401", "450"]
+    expect learners_in(rest) == ["201", "400", "401", "450"]
   })
 }

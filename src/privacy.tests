@@ -3,10 +3,9 @@
 import keys
 import server/scenarios { anonymous }
 import server/two_worlds
-import ./denver
 import ./school {
-  add_instructor, add_learner, add_town, admin, cosign, record, set_requirements, sign, void,
-  with_server,
+  add_instructor, add_learner, add_town, admin, certify, cosign, record, set_requirements, sign,
+  with_server, withdraw,
 }
 
 with scenarios
@@ -71,11 +70,11 @@ test "whoever has a certificate's code can't tell its learner's hours, or who wi
       outsiders: [bo.client, anonymous()],
       () => {
         _ = cosign(ivy, ann, town, "01T09:00", "01T10:00")
-        denver.withdraw(admin(), denver.certify(ann), "Mistake")
+        withdraw(admin(), certify(ann), "Mistake")
       },
       () => {
         _ = cosign(ivy, ann, town, "02T19:00", "02T21:00")
-        denver.withdraw(meg.client, denver.certify(ann), "Forgery")
+        withdraw(meg.client, certify(ann), "Forgery")
       },
     )
   })

@@ -2,8 +2,7 @@
 import keys
 import tasks
 import server/scenarios { Reply, TestClient, wait }
-import ./denver
-import ./school { Person, admin, rename, with_server, with_token }
+import ./school { Person, admin, rename, verify, with_server, with_token }
 import ./small_school { SmallSchool, all_rows, token_path }
 
 with scenarios
@@ -63,7 +62,7 @@ test "a request that began before its token was revoked changes nothing" {
     expect admin().get("/accounts").int_at("items.size") == 6
     expect admin().get("/lessons").int_at("items.size") == 2
     expect is_signed_in(town.eve.client)
-    expect denver.verify(town.certificate).text_at("status") == "valid"
+    expect verify(town.certificate).text_at("status") == "valid"
     expect admin().get("/lessons/{town.pending}").text_at("status") == "pending"
   })
 }

@@ -1,9 +1,10 @@
-// Helpers for the tests that run the real server beside an empty database. The simulated clock
-// starts on 2027-03-01, just after 09:00 UTC.
+// Runs the real server beside an empty database, and sends it the requests that scenes share.
+// replies.tests reads what comes back. The simulated clock starts on 2027-03-01, just after 09:00
+// UTC.
 import json
 import keys { FakeKeys }
 import server/db { Schema }
-import server/scenarios { Reply, TestClient, as_user }
+import server/scenarios { Reply, TestClient, anonymous, as_user }
 import server/test_db
 import ./database
 import ./main
@@ -78,6 +79,9 @@ fn timestamp(time: Str) -> Text {
   if time.size == 8 { "2027-02-{time}:00Z" } else { time }
 }
 
+// A time such as "01T09:30" is in December 2026, on Denver's clocks.
+pub fn in_denver(time: Str) -> Text { "2026-12-{time}:00-07:00" }
+
 pub fn record(instructor: Person, learner: Person, location: Int, from: Str, to: Str) -> Reply {
   body = json.object()
     .put("learner_id", learner.id)
@@ -106,4 +110,25 @@ pub fn cosign(instructor: Person, learner: Person, location: Int, from: Str, to:
 pub fn set_requirements(total_hours: Int, night_hours: Int, cap: Int) -> Reply {
   body = json.object().put("total_hours", total_hours).put("night_hours", night_hours)
   admin().put("/requirements", body.put("daily_cap_minutes", cap).finish())
+}
+
+pub fn hours_of(learner: Person) -> Reply { learner.client.get("/learners/{learner.id}/hours") }
+
+// Returns the minutes that the learner is credited with.
+pub fn day_and_night(learner: Person) -> (Int, Int) {
+  hours = hours_of(learner)
+  (hours.int_at("day_minutes"), hours.int_at("night_minutes"))
+}
+
+pub fn certify(learner: Person) -> Reply { admin().post("/learners/{learner.id}/certificates", "") }
+
+// Reads the certificate that was issued in this reply, as it is now.
+pub fn read_again(issued: Reply) -> Reply { admin().get("/certificates/{issued.int_at("id")}") }
+
+// Checks the certificate that was issued in this reply, as an office would.
+pub fn verify(issued: Reply) -> Reply { anonymous().get("/verify/{issued.text_at("code")}") }
+
+pub fn withdraw(client: TestClient, issued: Reply, reason: Str = "Issued by mistake") -> Reply {
+  body = json.object().put("reason", reason).finish()
+  client.post("/certificates/{issued.int_at("id")}/withdraw", body)
 }

@@ -4,8 +4,9 @@
 import json
 import server/scenarios { Reply, TestClient, served_routes }
 import server/test_db
-import ./denver { local }
-import ./school { Person, add_admin, add_instructor, add_learner, cosign, record, sign }
+import ./school {
+  Person, add_admin, add_instructor, add_learner, certify, cosign, in_denver, record, sign,
+}
 
 pub data SmallSchool {
   location: Int,
@@ -26,10 +27,10 @@ pub fn SmallSchool.new() -> SmallSchool {
   _ = school.supply_sun(location, ["2026-12-01"], "07:00", "17:00")
   _ = school.set_requirements(1, 0, 120)
 
-  cosigned = cosign(ivy, ann, location, local("01T10:00"), local("01T11:00"))
-  pending = record(ivy, bo, location, local("01T12:00"), local("01T13:00")).int_at("id")
+  cosigned = cosign(ivy, ann, location, in_denver("01T10:00"), in_denver("01T11:00"))
+  pending = record(ivy, bo, location, in_denver("01T12:00"), in_denver("01T13:00")).int_at("id")
   _ = sign(ivy, pending)
-  certificate = denver.certify(ann)
+  certificate = certify(ann)
   SmallSchool { location, dan, eve, ivy, ann, bo, cosigned, pending, certificate }
 }
 
@@ -40,8 +41,8 @@ pub fn SmallSchool.new_lesson(self) -> Text {
   json.object()
     .put("learner_id", @bo.id)
     .put("location_id", @location)
-    .put("starts_at", local("01T14:00"))
-    .put("ends_at", local("01T15:00"))
+    .put("starts_at", in_denver("01T14:00"))
+    .put("ends_at", in_denver("01T15:00"))
     .finish()
 }
 
@@ -54,7 +55,7 @@ pub fn Write.send(self, client: TestClient) -> Reply { client.call(@method, @pat
 pub fn SmallSchool.writes(self) -> List<Write> {
   // Cy can be certified.
   cy = add_learner("Cy")
-  _ = cosign(@ivy, cy, @location, local("01T08:00"), local("01T09:00"))
+  _ = cosign(@ivy, cy, @location, in_denver("01T08:00"), in_denver("01T09:00"))
 
   days: Str = `{"days":[{"date":"2026-12-02","sunrise":"07:00","sunset":"17:00"}]}`
   required: Str = `{"total_hours":2,"night_hours":0,"daily_cap_minutes":120}`
