@@ -1,8 +1,6 @@
 import json
 import keys
-import server/db
 import server/scenarios { anonymous, fill_in_path, served_routes }
-import server/test_db
 import ./denver
 import ./replies { ids_in }
 import ./school { add_learner, admin, certify, set_requirements, verify, with_server }
@@ -12,18 +10,18 @@ with Keys, keys.KeyChecks = school.fake_keys()
 
 test "only its learner and the administrators can read or list a certificate" {
   with_server(() => {
-    town = denver.open()
-    issued = certify(town.ann)
+    given = denver.open()
+    issued = certify(given.ann)
     path = "/certificates/{issued.int_at("id")}"
-    for client in [town.ann.client, admin()] {
+    for client in [given.ann.client, admin()] {
       expect client.get(path).body == issued.body
       expect ids_in(client.get("/certificates")) == [issued.int_at("id")]
     }
 
-    for person in [town.ivy, add_learner("Bo")] {
+    for person in [given.ivy, add_learner("Bo")] {
       expect person.client.get(path).status() == 404
       expect person.client.get("/certificates").body == `{"items":[]}`
-      expect person.client.get("/certificates?learner_id={town.ann.id}").body == `{"items":[]}`
+      expect person.client.get("/certificates?learner_id={given.ann.id}").body == `{"items":[]}`
     }
 
     expect anonymous().get(path).status() == 401
@@ -85,11 +83,9 @@ test "an office is told the name on the certificate, whatever its characters" {
 
 test "an office is told the name that was certified, and not the account's" {
   with_server(() => {
-    issued = certify(denver.open().ann)
-    with db.Pool = db.new_pool(), db.Db = test_db.of_scene() {
-      _ = db.execute(db.unchecked("update account set name = 'Eve'"))
-    }
-
+    ann = denver.open().ann
+    issued = certify(ann)
+    expect school.rename(admin(), "/accounts/{ann.id}", "Eve").status() == 200
     expect verify(issued).text_at("learner_name") == "Ann"
   })
 }
@@ -98,17 +94,17 @@ test "an office is told the name that was certified, and not the account's" {
 // which would hand the code to the outsiders.
 test "without its code, no read tells an outsider that there's a certificate" {
   with_server(() => {
-    town = denver.open()
-    outsiders = [town.ivy.client, add_learner("Bo").client, anonymous()]
+    given = denver.open()
+    outsiders = [given.ivy.client, add_learner("Bo").client, anonymous()]
     var paths = List<Text>()
     for (method, pattern) in served_routes() {
       if method == "GET" {
-        paths.append(fill_in_path(pattern, ["1", "{town.ann.id}", "Ann"]))
+        paths.append(fill_in_path(pattern, ["1", "{given.ann.id}", "Ann"]))
       }
     }
 
     earlier = outsiders.flat_map(client => paths.map(path => client.get(path).body))
-    expect certify(town.ann).int_at("id") == 1
+    expect certify(given.ann).int_at("id") == 1
     expect outsiders.flat_map(client => paths.map(path => client.get(path).body)) == earlier
     expect paths.filter(path => anonymous().get(path).status() is not 401 | 404) == ["/healthz"]
   })

@@ -14,35 +14,35 @@ with Keys, keys.KeyChecks = school.fake_keys()
 
 test "an administrator certifies a learner once, when their hours are complete" {
   with_server(() => {
-    town = denver.open_with_d_pending()
-    expect refusal(certify(town.ann)) == "409 not_complete"
+    given = denver.open_with_d_pending()
+    expect refusal(certify(given.ann)) == "409 not_complete"
 
-    _ = sign(town.ann, town.d)
-    for person in [town.ann, town.ivy] {
-      expect person.client.post("/learners/{town.ann.id}/certificates", "").status() == 403
+    _ = sign(given.ann, given.d)
+    for person in [given.ann, given.ivy] {
+      expect person.client.post("/learners/{given.ann.id}/certificates", "").status() == 403
     }
 
-    issued = certify(town.ann)
+    issued = certify(given.ann)
     expect issued.status() == 201
-    expect issued.json_at("hours") == hours_of(town.ann).body
-      and day_and_night(town.ann) == (110, 100)
-    expect ids_in(issued, "lessons") == [town.a, town.b, town.c, town.d]
+    expect issued.json_at("hours") == hours_of(given.ann).body
+      and day_and_night(given.ann) == (110, 100)
+    expect ids_in(issued, "lessons") == [given.a, given.b, given.c, given.d]
     expect minutes_by_lesson(issued, "driven") == [(60, 0), (60, 40), (0, 60), (60, 0)]
     expect minutes_by_lesson(issued, "credited") == [(50, 0), (0, 40), (0, 60), (60, 0)]
 
-    expect refusal(certify(town.ann)) == "409 already_certified"
-    expect certify(town.ivy).status() == 404
+    expect refusal(certify(given.ann)) == "409 already_certified"
+    expect certify(given.ivy).status() == 404
   })
 }
 
 test "a certificate says who issued it and when, and who signed each lesson and when" {
   with_server(() => {
-    (town, meg) = (denver.open_with_d_pending(), school.add_admin("Meg"))
+    (given, meg) = (denver.open_with_d_pending(), school.add_admin("Meg"))
     wait(1m)
-    signed = sign(town.ann, town.d)
+    signed = sign(given.ann, given.d)
     wait(1m)
-    issued = meg.client.post("/learners/{town.ann.id}/certificates", "")
-    expect (issued.int_at("learner_id"), issued.int_at("issued_by")) == (town.ann.id, meg.id)
+    issued = meg.client.post("/learners/{given.ann.id}/certificates", "")
+    expect (issued.int_at("learner_id"), issued.int_at("issued_by")) == (given.ann.id, meg.id)
     expect issued.text_at("issued_at").starts_with("2027-03-01T09:02")
     expect issued.contains(
       `"status":"valid","withdrawn_at":null,"withdrawn_by":null,"withdrawal_reason":null`
@@ -50,13 +50,13 @@ test "a certificate says who issued it and when, and who signed each lesson and 
 
     expect issued.json_at("lessons.3")
       == json.object()
-        .put("id", town.d)
+        .put("id", given.d)
         .put("starts_at", "2026-12-02T17:00:00.000Z")
         .put("ends_at", "2026-12-02T18:00:00.000Z")
         .put("instructor_signed_at", signed.text_at("instructor_signed_at"))
         .put("learner_signed_at", signed.text_at("learner_signed_at"))
-        .object("instructor", json.object().put("id", town.joe.id).put("name", "Joe"))
-        .object("location", json.object().put("id", town.id).put("name", "Denver"))
+        .object("instructor", json.object().put("id", given.joe.id).put("name", "Joe"))
+        .object("location", json.object().put("id", given.location).put("name", "Denver"))
         .object("driven", json.object().put("day", 60).put("night", 0))
         .object("credited", json.object().put("day", 60).put("night", 0))
         .finish()
@@ -75,14 +75,15 @@ test "issuing needs requirements, and if they're for no hours, a certificate nee
 
 test "a date's credit goes to what was really driven first, whatever the local clocks showed" {
   with_server(() => {
-    (town, bo) = (denver.open(), add_learner("Bo"))
+    (given, bo) = (denver.open(), add_learner("Bo"))
     boston = school.add_location("Boston", "America/New_York")
     _ = (school.supply_sun(boston, ["2026-12-03"], "07:00", "17:00"), set_requirements(1, 0, 70))
-    later = cosign(town.ivy, bo, town.id, in_denver("03T10:00"), in_denver("03T11:00"))
-    earlier = cosign(town.joe, bo, boston, "2026-12-03T11:00:00-05:00", "2026-12-03T12:00:00-05:00")
+    later = cosign(given.ivy, bo, given.location, in_denver("03T10:00"), in_denver("03T11:00"))
+    earlier =
+      cosign(given.joe, bo, boston, "2026-12-03T11:00:00-05:00", "2026-12-03T12:00:00-05:00")
     _ = school.void(
       admin(),
-      cosign(town.ivy, bo, town.id, in_denver("03T07:00"), in_denver("03T08:00")),
+      cosign(given.ivy, bo, given.location, in_denver("03T07:00"), in_denver("03T08:00")),
     )
 
     issued = certify(bo)
@@ -120,9 +121,9 @@ test "codes have 20 capital letters and digits, and each place takes 32 values" 
 
 test "an administrator withdraws a certificate once, and the office sees when but not why" {
   with_server(() => {
-    (town, meg) = (denver.open(), school.add_admin("Meg"))
-    issued = certify(town.ann)
-    for person in [town.ann, town.ivy] { expect withdraw(person.client, issued).status() == 403 }
+    (given, meg) = (denver.open(), school.add_admin("Meg"))
+    issued = certify(given.ann)
+    for person in [given.ann, given.ivy] { expect withdraw(person.client, issued).status() == 403 }
     expect withdraw(admin(), issued, " ").status() == 400
     expect withdraw(admin(), issued, "é".repeat(1001)).status() == 400
     expect admin().post("/certificates/99/withdraw", `{"reason":"x"}`).status() == 404

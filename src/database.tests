@@ -111,6 +111,10 @@ test "the rules on stretches accept the longest lesson, in the farthest and the 
   })
 }
 
+// This many migrations come before "stretches_fill_lesson", the first rule that a lesson's
+// stretches have to match it.
+const steps_before_stretch_rules = 16
+
 // The clocks went back during this lesson, so its stretches overlap.
 const old_lesson: Sql = """
   insert into account (name, role) values ('Ivy', 'instructor'), ('Ann', 'learner');
@@ -123,7 +127,8 @@ const old_lesson: Sql = """
   """
 
 test "the rules on stretches are added to a database that already has lessons" {
-  test_db.run(main.main, Migrations.steps[..16], inserts: [old_lesson], () => {
+  old_steps = Migrations.steps[..steps_before_stretch_rules]
+  test_db.run(main.main, old_steps, inserts: [old_lesson], () => {
     expect admin().get("/lessons/1").int_at("parts.size") == 2
     expect refusal_of("insert into stretch values (3, 1, 1, '2026-10-25', '01:30', '02:00')")
       .contains("stretches_fill_lesson")
@@ -137,6 +142,9 @@ test "the database stores a token for any account but the first" {
     expect refusal_of("{set_token} {school.add_admin("Meg").id}") == "accepted"
   })
 }
+
+// This many migrations come before "first_admin_has_no_token".
+const steps_before_token_rule = 22
 
 // Account 1 has a token of its own, and the sunset is one that would need the polar mark.
 const old_token_and_sunset: Sql = """
@@ -155,7 +163,8 @@ const old_token_and_sunset: Sql = """
   """
 
 test "an upgrade ends account 1's stored token, and keeps other tokens, sun times and hours" {
-  test_db.run(main.main, Migrations.steps[..22], inserts: [old_token_and_sunset], () => {
+  old_steps = Migrations.steps[..steps_before_token_rule]
+  test_db.run(main.main, old_steps, inserts: [old_token_and_sunset], () => {
     ann = school.with_token("Ann", "ann")
     expect admin().get("/me").int_at("id") == 1
     expect school.with_token("Meg", "meg").get("/me").int_at("id") == 4

@@ -2,26 +2,35 @@
 // of 120, and the sun is up from 07:00 to 17:00 on the first five days of December 2026.
 import ./school { Person, add_instructor, add_learner, cosign, in_denver, record, sign }
 
-pub data Denver { id: Int, ivy: Person, joe: Person, ann: Person, a: Int, b: Int, c: Int, d: Int }
+pub data Denver {
+  location: Int,
+  ivy: Person,
+  joe: Person,
+  ann: Person,
+  a: Int,
+  b: Int,
+  c: Int,
+  d: Int,
+}
 
 // Ann has cosigned lessons A to C, and D lacks only her signature.
 pub fn open_with_d_pending() -> Denver {
   (ivy, joe, ann) = (add_instructor("Ivy"), add_instructor("Joe"), add_learner("Ann"))
-  id = school.add_location("Denver", "America/Denver")
+  location = school.add_location("Denver", "America/Denver")
   dates = List.filled_by(5, i => "2026-12-0{i + 1}")
-  _ = school.supply_sun(id, dates.map(date => date[..]), "07:00", "17:00")
+  _ = school.supply_sun(location, dates.map(date => date[..]), "07:00", "17:00")
   _ = school.set_requirements(3, 1, 120)
 
-  d = record(joe, ann, id, in_denver("02T10:00"), in_denver("02T11:00")).int_at("id")
+  d = record(joe, ann, location, in_denver("02T10:00"), in_denver("02T11:00")).int_at("id")
   _ = sign(joe, d)
-  c = cosign(ivy, ann, id, in_denver("01T23:30"), in_denver("02T00:30"))
-  b = cosign(joe, ann, id, in_denver("01T16:00"), in_denver("01T17:40"))
-  a = cosign(ivy, ann, id, in_denver("01T10:00"), in_denver("01T11:00"))
-  Denver { id, ivy, joe, ann, a, b, c, d }
+  c = cosign(ivy, ann, location, in_denver("01T23:30"), in_denver("02T00:30"))
+  b = cosign(joe, ann, location, in_denver("01T16:00"), in_denver("01T17:40"))
+  a = cosign(ivy, ann, location, in_denver("01T10:00"), in_denver("01T11:00"))
+  Denver { location, ivy, joe, ann, a, b, c, d }
 }
 
 pub fn open() -> Denver {
-  town = open_with_d_pending()
-  _ = sign(town.ann, town.d)
-  town
+  given = open_with_d_pending()
+  _ = sign(given.ann, given.d)
+  given
 }

@@ -14,26 +14,26 @@ fn status_of(lesson: Int) -> Text { admin().get("/lessons/{lesson}").text_at("st
 
 test "saying no doesn't sign a lesson" {
   with_server(() => {
-    town = SmallSchool()
-    path = "/lessons/{town.pending}/sign"
+    given = SmallSchool()
+    path = "/lessons/{given.pending}/sign"
     for body in [`{"agree":false}`, "no", "[]"] {
-      expect town.bo.client.post(path, body).status() == 400
+      expect given.bo.client.post(path, body).status() == 400
     }
 
-    expect status_of(town.pending) == "pending"
-    expect town.bo.client.post(path, `{}`).status() == 200
-    expect status_of(town.pending) == "cosigned"
-    for kind in content_types { expect town.bo.client.post(path, "", kind).status() == 200 }
+    expect status_of(given.pending) == "pending"
+    expect given.bo.client.post(path, `{}`).status() == 200
+    expect status_of(given.pending) == "cosigned"
+    for kind in content_types { expect given.bo.client.post(path, "", kind).status() == 200 }
   })
 }
 
 test "asking for a dry run doesn't issue a certificate" {
   with_server(() => {
-    town = SmallSchool()
-    _ = sign(town.bo, town.pending)
-    path = "/learners/{town.bo.id}/certificates"
+    given = SmallSchool()
+    _ = sign(given.bo, given.pending)
+    path = "/learners/{given.bo.id}/certificates"
     expect admin().post(path, `{"dry_run":true}`).status() == 400
-    expect town.bo.client.get("/certificates").int_at("items.size") == 0
+    expect given.bo.client.get("/certificates").int_at("items.size") == 0
     expect admin().post(path, "").status() == 201
   })
 }
@@ -86,13 +86,13 @@ test "no route saves anything from a body that it doesn't wholly understand" {
 
 test "a refused body doesn't tell whether someone else's lesson or certificate exists" {
   with_server(() => {
-    town = SmallSchool()
+    given = SmallSchool()
     for (pattern, id) in [
-      ("/lessons/:id/sign", town.cosigned),
-      ("/learners/:id/certificates", town.ann.id),
+      ("/lessons/:id/sign", given.cosigned),
+      ("/learners/:id/certificates", given.ann.id),
     ] {
       replies = [id, 99].map(each => {
-        town.bo.client.post(pattern.replace(":id", "{each}"), `{"agree":false}`)
+        given.bo.client.post(pattern.replace(":id", "{each}"), `{"agree":false}`)
       })
 
       expect (replies[0].status(), replies[0].body) == (replies[1].status(), replies[1].body)
@@ -102,41 +102,41 @@ test "a refused body doesn't tell whether someone else's lesson or certificate e
 
 test "a mistyped filter or option is refused" {
   with_server(() => {
-    town = SmallSchool()
+    given = SmallSchool()
     requests: List<(Text, Text)> = [
-      ("GET", "/certificates?learner={town.bo.id}"),
+      ("GET", "/certificates?learner={given.bo.id}"),
       ("GET", "/lessons?status=pending&learner="),
       ("GET", "/reports/night-shortfall?instructor_id=1"),
-      ("GET", "/learners/{town.ann.id}/hours?to=2026-12-01"),
-      ("GET", "/locations/{town.location}/sun-times?date=2026-12-01"),
+      ("GET", "/learners/{given.ann.id}/hours?to=2026-12-01"),
+      ("GET", "/locations/{given.location}/sun-times?date=2026-12-01"),
       ("GET", "/me?limit=1"),
-      ("POST", "{token_path(town.ivy)}?dry_run=true"),
+      ("POST", "{token_path(given.ivy)}?dry_run=true"),
     ]
     for (method, path) in requests {
       reply = admin().call(method, path, "")
       expect reply.status() == 400 and reply.text_at("code") == "unknown_parameter"
-      expect town.bo.client.call(method, path, "").body == reply.body
+      expect given.bo.client.call(method, path, "").body == reply.body
       expect anonymous().call(method, path, "").status() == 401
     }
 
-    expect town.ivy.client.get("/me").status() == 200
+    expect given.ivy.client.get("/me").status() == 200
   })
 }
 
 test "known parameters work, and the open routes ignore any" {
   with_server(() => {
-    town = SmallSchool()
-    expect ids_in(admin().get("/certificates?learner_id={town.bo.id}")) == []
+    given = SmallSchool()
+    expect ids_in(admin().get("/certificates?learner_id={given.bo.id}")) == []
     for path in ["/lessons?", "/lessons?learner_id=&status=&after="] {
-      expect ids_in(admin().get(path)) == [town.pending, town.cosigned]
+      expect ids_in(admin().get(path)) == [given.pending, given.cosigned]
     }
 
     first = admin().get("/lessons?limit=1&")
-    expect ids_in(first) == [town.pending]
-    expect ids_in(admin().get("/lessons?limit=1&after={first.text_at("next")}")) == [town.cosigned]
+    expect ids_in(first) == [given.pending]
+    expect ids_in(admin().get("/lessons?limit=1&after={first.text_at("next")}")) == [given.cosigned]
 
     for client in [anonymous(), admin()] {
-      link = "/verify/{town.certificate.text_at("code")}?utm_source=mail"
+      link = "/verify/{given.certificate.text_at("code")}?utm_source=mail"
       expect client.get(link).text_at("status") == "valid"
       expect client.get("/healthz?x=1").status() == 200
     }
@@ -188,16 +188,16 @@ test "no write ignores a query parameter" {
 test "no read that needs a token ignores a query parameter, or refuses one of its own" {
   set_time_limit(5m)
   with_server(() => {
-    town = SmallSchool()
+    given = SmallSchool()
     var taken = List<Text>()
     for (method, pattern) in served_routes() {
       if method != "GET" or pattern is "/verify/:code" | "/healthz" { continue }
-      id = if pattern.starts_with("/learners/") { town.ann.id } else { 1 }
+      id = if pattern.starts_with("/learners/") { given.ann.id } else { 1 }
       names = parameters_read(admin(), method, pattern.replace(":id", "{id}"), "")
       if not names.is_empty() { taken.push("{pattern}?{names.join("&")}") }
 
       // Bo can't tell Ann's lesson, hours or certificate from ones that don't exist.
-      replies = [id, 99].map(each => town.bo.client.get("{pattern.replace(":id", "{each}")}?x=1"))
+      replies = [id, 99].map(each => given.bo.client.get("{pattern.replace(":id", "{each}")}?x=1"))
       expect (replies[0].status(), replies[0].body) == (replies[1].status(), replies[1].body)
     }
 

@@ -39,15 +39,15 @@ fn accounts_and_locations() -> Text {
 
 test "a learner's new name shows at once, and she keeps her token and her hours" {
   with_server(() => {
-    town = Misspelled()
-    renamed = rename(admin(), account(town.anne), "Ann Smith")
+    given = Misspelled()
+    renamed = rename(admin(), account(given.anne), "Ann Smith")
     expect renamed.status() == 200
     expect renamed.body == `{"id":2,"name":"Ann Smith","role":"learner"}`
 
-    expect town.anne.client.get("/me").body == renamed.body
-    expect town.ivy.client.get("/accounts").json_at("items.0") == renamed.body
-    expect hours_of(town.anne).text_at("learner.name") == "Ann Smith"
-    expect day_and_night(town.anne) == (60, 30)
+    expect given.anne.client.get("/me").body == renamed.body
+    expect given.ivy.client.get("/accounts").json_at("items.0") == renamed.body
+    expect hours_of(given.anne).text_at("learner.name") == "Ann Smith"
+    expect day_and_night(given.anne) == (60, 30)
 
     report = admin().get("/reports/night-shortfall")
     expect report.text_at("items.0.learner.name") == "Ann Smith"
@@ -57,9 +57,9 @@ test "a learner's new name shows at once, and she keeps her token and her hours"
 
 test "an instructor's new name covers her earlier lessons, and her signatures stand" {
   with_server(() => {
-    town = Misspelled()
+    given = Misspelled()
     lessons = admin().get("/lessons").body
-    expect rename(admin(), account(town.ivy), "Ivy Núñez-Lee").status() == 200
+    expect rename(admin(), account(given.ivy), "Ivy Núñez-Lee").status() == 200
 
     report = admin().get("/reports/night-shortfall")
     expect report.int_at("items.0.instructors.size") == 1
@@ -68,16 +68,16 @@ test "an instructor's new name covers her earlier lessons, and her signatures st
     expect report.int_at("items.0.instructors.0.pending_lessons") == 1
     expect admin().get("/lessons").body == lessons
 
-    expect sign(town.anne, town.pending).text_at("status") == "cosigned"
-    expect day_and_night(town.anne) == (120, 30)
+    expect sign(given.anne, given.pending).text_at("status") == "cosigned"
+    expect day_and_night(given.anne) == (120, 30)
   })
 }
 
 test "a location takes any name but another's, keeps its sun times, and frees its old name" {
   with_server(() => {
-    town = Misspelled()
-    (path, earlier) = (location(town.denvr), accounts_and_locations())
-    (sun_times, hours) = (admin().get("{path}/sun-times").body, hours_of(town.anne).body)
+    given = Misspelled()
+    (path, earlier) = (location(given.denvr), accounts_and_locations())
+    (sun_times, hours) = (admin().get("{path}/sun-times").body, hours_of(given.anne).body)
     lessons = admin().get("/lessons").body
     expect refusal(rename(admin(), path, "Boulder")) == "409 name_taken"
     expect accounts_and_locations() == earlier
@@ -86,25 +86,25 @@ test "a location takes any name but another's, keeps its sun times, and frees it
       renamed = rename(admin(), path, "Denver")
       expect renamed.status() == 200
       expect renamed.body == `{"id":1,"name":"Denver","time_zone":"America/Denver"}`
-      expect town.ivy.client.get("/locations").json_at("items.0") == renamed.body
+      expect given.ivy.client.get("/locations").json_at("items.0") == renamed.body
     }
 
     expect admin().get("{path}/sun-times").body == sun_times
-    expect hours_of(town.anne).body == hours and admin().get("/lessons").body == lessons
-    expect rename(admin(), location(town.boulder), "Denvr").text_at("name") == "Denvr"
-    expect add_location("Boulder", "UTC") > town.boulder
-    expect rename(admin(), location(town.boulder), "denver").status() == 200
+    expect hours_of(given.anne).body == hours and admin().get("/lessons").body == lessons
+    expect rename(admin(), location(given.boulder), "Denvr").text_at("name") == "Denvr"
+    expect add_location("Boulder", "UTC") > given.boulder
+    expect rename(admin(), location(given.boulder), "denver").status() == 200
   })
 }
 
 test "any administrator corrects a name again and again, and the same name changes nothing" {
   with_server(() => {
-    (town, meg) = (Misspelled(), add_admin("Meg"))
+    (given, meg) = (Misspelled(), add_admin("Meg"))
     earlier = accounts_and_locations()
     names: List<Str> = ["Anne Smyth", "Ann", "Ann", "Ivy Lee", "Anne Smyth"]
     for name in names {
-      expect rename(meg.client, account(town.anne), name).text_at("name") == name
-      expect town.anne.client.get("/me").text_at("name") == name
+      expect rename(meg.client, account(given.anne), name).text_at("name") == name
+      expect given.anne.client.get("/me").text_at("name") == name
     }
 
     expect accounts_and_locations() == earlier
@@ -113,11 +113,11 @@ test "any administrator corrects a name again and again, and the same name chang
 
 test "only an administrator corrects a name, and only one that exists" {
   with_server(() => {
-    town = Misspelled()
+    given = Misspelled()
     earlier = accounts_and_locations()
-    for path in [account(town.anne), account(town.ivy), location(town.denvr)] {
-      expect rename(town.anne.client, path, "Eve").status() == 403
-      expect rename(town.ivy.client, path, "Eve").status() == 403
+    for path in [account(given.anne), account(given.ivy), location(given.denvr)] {
+      expect rename(given.anne.client, path, "Eve").status() == 403
+      expect rename(given.ivy.client, path, "Eve").status() == 403
       expect rename(anonymous(), path, "Eve").status() == 401
     }
 
@@ -129,11 +129,11 @@ test "only an administrator corrects a name, and only one that exists" {
 
 test "a correction has a name within the limits of a new one, and nothing else" {
   with_server(() => {
-    town = Misspelled()
+    given = Misspelled()
     earlier = accounts_and_locations()
     (path, other_field) = each(
-      (account(town.anne), `"role":"admin"`),
-      (location(town.denvr), `"time_zone":"Europe/London"`),
+      (account(given.anne), `"role":"admin"`),
+      (location(given.denvr), `"time_zone":"Europe/London"`),
     )
     bodies: List<Text> = [`{}`, `{"name":null}`, `{"name":7}`, "\{\"name\":\"Good\",{other_field}}"]
     for body in bodies { expect admin().patch(path, body).status() == 400 }
@@ -169,17 +169,17 @@ test "someone whose token is revoked can take a name that's in use, and stays si
 
 test "a certificate keeps the names that it was issued with, and the next one has the new names" {
   with_server(() => {
-    town = denver.open()
-    issued = certify(town.ann)
+    given = denver.open()
+    issued = certify(given.ann)
     checked = verify(issued).body
-    expect rename(admin(), account(town.ann), "Ann Smith").status() == 200
-    expect rename(admin(), account(town.ivy), "Ivy Lee").status() == 200
-    expect rename(admin(), location(town.id), "Denver West").status() == 200
-    expect hours_of(town.ann).text_at("learner.name") == "Ann Smith"
+    expect rename(admin(), account(given.ann), "Ann Smith").status() == 200
+    expect rename(admin(), account(given.ivy), "Ivy Lee").status() == 200
+    expect rename(admin(), location(given.location), "Denver West").status() == 200
+    expect hours_of(given.ann).text_at("learner.name") == "Ann Smith"
     expect read_again(issued).body == issued.body and verify(issued).body == checked
 
     _ = withdraw(admin(), issued)
-    next = certify(town.ann)
+    next = certify(given.ann)
     expect next.text_at("hours.learner.name") == "Ann Smith"
     expect next.text_at("lessons.0.instructor.name") == "Ivy Lee"
     expect next.text_at("lessons.0.location.name") == "Denver West"
@@ -191,17 +191,17 @@ test "a certificate keeps the names that it was issued with, and the next one ha
 test "a correction undoes no signature or revocation that arrives with it" {
   set_time_limit(5m)
   with_server(() => {
-    town = Misspelled()
+    given = Misspelled()
     statuses = simulate(only: [], () => tasks.map_index(4, i => match i {
-      0 => rename(admin(), account(town.anne), "Ann Smith").status()
-      1 => sign(town.anne, town.pending).status()
-      2 => rename(admin(), account(town.ivy), "Ivy Núñez-Lee").status()
-      else => admin().delete("{account(town.ivy)}/token").status()
+      0 => rename(admin(), account(given.anne), "Ann Smith").status()
+      1 => sign(given.anne, given.pending).status()
+      2 => rename(admin(), account(given.ivy), "Ivy Núñez-Lee").status()
+      else => admin().delete("{account(given.ivy)}/token").status()
     }))
 
     expect statuses == [200, 200, 200, 204]
-    expect day_and_night(town.anne) == (120, 30)
-    expect town.ivy.client.get("/me").status() == 401
+    expect day_and_night(given.anne) == (120, 30)
+    expect given.ivy.client.get("/me").status() == 401
     expect admin().get("/accounts").text_at("items.2.name") == "Ivy Núñez-Lee"
   })
 }
@@ -209,8 +209,8 @@ test "a correction undoes no signature or revocation that arrives with it" {
 test "of two locations that ask for one name together, one gets it and the other keeps its own" {
   set_time_limit(5m)
   with_server(() => {
-    town = Misspelled()
-    paths = [location(town.denvr), location(town.boulder)]
+    given = Misspelled()
+    paths = [location(given.denvr), location(given.boulder)]
     replies = simulate(only: [], () => tasks.map_index(2, i => rename(admin(), paths[i], "Denver")))
     winner = if replies[0].status() == 200 { 0 } else { 1 }
     expect replies[winner].status() == 200 and refusal(replies[1 - winner]) == "409 name_taken"
@@ -241,9 +241,9 @@ test "of a correction and a new location that ask for one name together, one get
 test "two locations that ask for each other's names together are both refused" {
   set_time_limit(5m)
   with_server(() => {
-    town = Misspelled()
+    given = Misspelled()
     (paths, names) =
-      ([location(town.denvr), location(town.boulder)], names_in(admin().get("/locations")))
+      ([location(given.denvr), location(given.boulder)], names_in(admin().get("/locations")))
     replies =
       simulate(only: [], () => tasks.map_index(2, i => rename(admin(), paths[i], names[1 - i])))
     expect replies.all(reply => refusal(reply) == "409 name_taken")

@@ -47,23 +47,23 @@ test "an administrator can't undo the replacement of his token" {
 
 test "a request that began before its token was revoked changes nothing" {
   with_server(() => {
-    town = SmallSchool()
+    given = SmallSchool()
     voiding: Str = `{"reason":"Spite","withdraw_certificates":true}`
     requests: List<(Person, Text, Text)> = [
-      (town.dan, "/accounts", `{"name":"Mole","role":"admin"}`),
-      (town.dan, token_path(town.eve), `{}`),
-      (town.dan, "/lessons/{town.cosigned}/void", voiding),
-      (town.bo, "/lessons/{town.pending}/sign", `{}`),
-      (town.ivy, "/lessons", town.new_lesson()),
+      (given.dan, "/accounts", `{"name":"Mole","role":"admin"}`),
+      (given.dan, token_path(given.eve), `{}`),
+      (given.dan, "/lessons/{given.cosigned}/void", voiding),
+      (given.bo, "/lessons/{given.pending}/sign", `{}`),
+      (given.ivy, "/lessons", given.new_lesson()),
     ]
     (caller, path, body) = requests[each(0..5)]
     expect held(caller, path, body, () => revoke(caller)).status() == 401
 
     expect admin().get("/accounts").int_at("items.size") == 6
     expect admin().get("/lessons").int_at("items.size") == 2
-    expect is_signed_in(town.eve.client)
-    expect verify(town.certificate).text_at("status") == "valid"
-    expect admin().get("/lessons/{town.pending}").text_at("status") == "pending"
+    expect is_signed_in(given.eve.client)
+    expect verify(given.certificate).text_at("status") == "valid"
+    expect admin().get("/lessons/{given.pending}").text_at("status") == "pending"
   })
 }
 
@@ -130,10 +130,10 @@ test "an administrator may replace and revoke his own token" {
 
 test "a request outlasts someone else's revocation, and a correction of its caller's name" {
   with_server(() => {
-    town = SmallSchool()
-    reply = held(town.bo, "/lessons/{town.pending}/sign", `{}`, () => {
-      revoke(town.ivy)
-      expect rename(admin(), "/accounts/{town.bo.id}", "Beau").status() == 200
+    given = SmallSchool()
+    reply = held(given.bo, "/lessons/{given.pending}/sign", `{}`, () => {
+      revoke(given.ivy)
+      expect rename(admin(), "/accounts/{given.bo.id}", "Beau").status() == 200
     })
 
     expect reply.status() == 200 and reply.text_at("status") == "cosigned"
@@ -143,8 +143,8 @@ test "a request outlasts someone else's revocation, and a correction of its call
 test "of two administrators who revoke each other's tokens together, one keeps theirs" {
   set_time_limit(5m)
   with_server(() => {
-    town = SmallSchool()
-    pair = [town.dan, town.eve]
+    given = SmallSchool()
+    pair = [given.dan, given.eve]
     statuses = simulate(only: [], () => tasks.map_index(2, i => {
       pair[i].client.delete(token_path(pair[1 - i])).status()
     }))
