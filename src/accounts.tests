@@ -1,5 +1,6 @@
 import keys
 import server/scenarios { anonymous }
+import ./new_school { NewSchool }
 import ./replies { names_in }
 import ./school { add_admin, add_instructor, add_learner, admin, with_server, with_token }
 
@@ -22,6 +23,20 @@ test "a new ADMIN_TOKEN ends the last one" {
     scenarios.start([])
     expect admin().get("/me").status() == 401
     expect with_token("admin", renewed).get("/me").int_at("id") == 1
+  })
+}
+
+test "the server starts only if ADMIN_TOKEN has at least 16 bytes" {
+  with_server(() => {
+    _ = NewSchool()
+    scenarios.kill()
+    Keys.put("ADMIN_TOKEN", "a".repeat(15).bytes)
+    refused = scenarios.run_command("")
+    expect refused.exit_code == 2 and refused.stderr.contains("ADMIN_TOKEN")
+
+    Keys.put("ADMIN_TOKEN", "a".repeat(16).bytes)
+    scenarios.start([])
+    expect with_token("admin", "a".repeat(16)).get("/me").int_at("id") == 1
   })
 }
 

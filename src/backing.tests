@@ -3,6 +3,7 @@ import keys
 import tasks
 import server/scenarios { Reply, TestClient }
 import ./denver
+import ./new_school { NewSchool }
 import ./replies { ids_in, minutes_by_lesson, refusal }
 import ./school {
   Person, SunEntry, add_learner, admin, certify, cosign, day_and_night, hours_of, in_denver,
@@ -183,5 +184,19 @@ test "of sun times and a request that clashes with them, which arrive together, 
     }))
 
     expect statuses == [204, 409] or statuses == [409, if is_certified { 204 } else { 201 }]
+  })
+}
+
+test "a sunset may change a certified learner's hours, until their lessons would fall short" {
+  with_server(() => {
+    given = NewSchool()
+    given.complete_hours()
+    issued = certify(given.ann)
+    expect minutes_by_lesson(issued, "credited") == [(0, 0), (0, 60), (15, 45)]
+
+    expect move_sunsets(given.location, ["02 17:45"]).status() == 204
+    expect day_and_night(given.ann) == (60, 60)
+    expect read_again(issued).body == issued.body
+    expect refusal(move_sunsets(given.location, ["01 18:01"])) == "409 breaks_certificate"
   })
 }

@@ -3,10 +3,11 @@ import tasks
 import server/scenarios { wait }
 import server/test_db
 import ./denver
+import ./new_school { NewSchool }
 import ./replies { ids_in, minutes_by_lesson, refusal }
 import ./school {
   add_learner, admin, certify, cosign, day_and_night, hours_of, in_denver, read_again,
-  set_requirements, sign, verify, with_server, withdraw,
+  set_requirements, sign, verify, with_server, with_token, withdraw,
 }
 
 with scenarios
@@ -109,6 +110,34 @@ test "a request that's repeated with its key gets the same certificate" {
     retrying = admin().with_header("idempotency-key", "k")
     (first, second) = (retrying.post(path, ""), retrying.post(path, ""))
     expect second.status() == 201 and second.body == first.body
+  })
+}
+
+test "a repeat needs a current token, and gets the first reply even after a withdrawal" {
+  with_server(() => {
+    (given, dan) = (NewSchool(), school.add_admin("Dan"))
+    given.complete_hours()
+    path = "/learners/{given.ann.id}/certificates"
+    with_old_token = dan.client.with_header("idempotency-key", "k")
+    issued = with_old_token.post(path, "")
+    expect issued.status() == 201 and withdraw(admin(), issued).status() == 200
+
+    token = admin().post("/accounts/{dan.id}/token", "").text_at("token")
+    expect with_old_token.post(path, "").status() == 401
+    repeated = with_token("Dan", token).with_header("idempotency-key", "k").post(path, "")
+    expect repeated.status() == 201 and repeated.body == issued.body
+    expect repeated.text_at("status") == "valid" and verify(issued).text_at("status") == "withdrawn"
+    expect ids_in(given.ann.client.get("/certificates")) == [issued.int_at("id")]
+  })
+}
+
+test "no code has I, O, 0 or 1" {
+  with_server(() => {
+    _ = (NewSchool(), set_requirements(0, 0, 60))
+    for number in 0..100 {
+      code = certify(add_learner("Learner {number}")).text_at("code")
+      expect not code.bytes.any(c => c is 'I' | 'O' | '0' | '1')
+    }
   })
 }
 

@@ -1,6 +1,7 @@
-// The school that the tests of certificates start from. It requires 3 hours, 1 at night, with a cap
-// of 120, and the sun is up from 07:00 to 17:00 on the first five days of December 2026.
-import ./school { Person, add_instructor, add_learner, cosign, in_denver, record, sign }
+// The school that the tests of certificates start from. It's a NewSchool that requires 3 hours, 1
+// at night, with a cap of 120, and in which Ann has had four lessons.
+import ./new_school { NewSchool }
+import ./school { Person, cosign, in_denver, record, sign }
 
 pub data Denver {
   location: Int,
@@ -15,10 +16,7 @@ pub data Denver {
 
 // Ann has cosigned lessons A to C, and D lacks only her signature.
 pub fn open_with_d_pending() -> Denver {
-  (ivy, joe, ann) = (add_instructor("Ivy"), add_instructor("Joe"), add_learner("Ann"))
-  location = school.add_location("Denver", "America/Denver")
-  dates = List.filled_by(5, i => "2026-12-0{i + 1}")
-  _ = school.supply_sun(location, dates.map(date => date[..]), "07:00", "17:00")
+  NewSchool { location, ivy, joe, ann } = NewSchool()
   _ = school.set_requirements(3, 1, 120)
 
   d = record(joe, ann, location, in_denver("02T10:00"), in_denver("02T11:00")).int_at("id")

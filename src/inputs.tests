@@ -1,6 +1,7 @@
 // A request has a field or a query parameter that its route doesn't take.
 import keys
 import server/scenarios { TestClient, anonymous, served_routes }
+import ./new_school { NewSchool }
 import ./replies { ids_in, refusal }
 import ./school { admin, sign, with_server, with_token }
 import ./small_school { SmallSchool, all_rows, token_path }
@@ -140,6 +141,22 @@ test "known parameters work, and the open routes ignore any" {
       expect client.get(link).text_at("status") == "valid"
       expect client.get("/healthz?x=1").status() == 200
     }
+  })
+}
+
+test "the first unknown parameter is refused ahead of the caller's role and the body" {
+  with_server(() => {
+    refused = NewSchool().ann.client.post("/accounts?b=1&a=2", "no")
+    expect refusal(refused) == "400 unknown_parameter" and refused.text_at("field") == "b"
+  })
+}
+
+test "a known parameter can't be given twice, and its name may be percent-encoded" {
+  with_server(() => {
+    _ = NewSchool()
+    refused = admin().get("/lessons?status=void&status=pending")
+    expect refused.status() == 400 and refused.text_at("field") == "status"
+    expect admin().get("/lessons?learner%5Fid=1").status() == 200
   })
 }
 

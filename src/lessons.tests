@@ -2,8 +2,11 @@ import keys
 import tasks
 import server/scenarios { wait }
 import server/test_db
+import ./new_school { NewSchool }
+import ./replies { refusal }
 import ./school {
-  Person, add_instructor, add_learner, add_town, admin, cosign, record, sign, void, with_server,
+  Person, add_instructor, add_learner, add_town, admin, cosign, in_denver, record, sign, void,
+  with_server,
 }
 
 with scenarios
@@ -56,6 +59,21 @@ test "an overlap is refused for either person, wherever it is, but lessons may t
     expect record(ivy, ann, town, "01T08:00", "01T09:00").status() == 201
     expect record(ivy, ann, town, "01T10:00", "01T11:00").status() == 201
     expect record(jon, bo, town, "01T09:00", "01T10:00").status() == 201
+  })
+}
+
+test "an entry that overlaps several lessons is told of its instructor's earliest" {
+  with_server(() => {
+    NewSchool { location, ivy, joe, ann } = NewSchool()
+    bo = add_learner("Bo")
+    ids = [
+      record(ivy, bo, location, in_denver("01T11:00"), in_denver("01T12:00")).int_at("id"),
+      record(ivy, bo, location, in_denver("01T09:00"), in_denver("01T10:00")).int_at("id"),
+      record(joe, ann, location, in_denver("01T10:00"), in_denver("01T11:00")).int_at("id"),
+    ]
+    refused = record(ivy, ann, location, in_denver("01T09:30"), in_denver("01T11:30"))
+    expect refusal(refused) == "409 instructor_busy"
+    expect refused.text_at("error") == "That overlaps your lesson {ids[1]}."
   })
 }
 

@@ -1,5 +1,8 @@
 import keys
+import time
 import server/scenarios
+import ./new_school { NewSchool }
+import ./replies { refusal }
 import ./school { SunEntry, add_instructor, admin, supply_days, supply_sun, with_server }
 
 with scenarios
@@ -65,8 +68,8 @@ test "a date needs the polar mark unless the sun rises before 12:00 and sets at 
       ("12:00", "12:00"),
       ("02:55", "00:03"),
     ] {
-      refusal = supply_sun(denver, dates, sunrise, sunset, unmarked)
-      expect refusal.status() == 400 and refusal.text_at("code") == "sun_times_unlikely"
+      refused = supply_sun(denver, dates, sunrise, sunset, unmarked)
+      expect refused.status() == 400 and refused.text_at("code") == "sun_times_unlikely"
       expect supply_sun(denver, dates, sunrise, sunset, polar: true).status() == 204
     }
   })
@@ -75,8 +78,8 @@ test "a date needs the polar mark unless the sun rises before 12:00 and sets at 
 test "swapped times are refused as swapped, marked or not" {
   with_server(() => {
     denver = school.add_location("Denver", "America/Denver")
-    refusal = supply_sun(denver, ["2026-12-01"], "16:36", "07:02", polar: each(none, false, true))
-    expect refusal.status() == 400 and refusal.text_at("code") == "sun_times_swapped"
+    refused = supply_sun(denver, ["2026-12-01"], "16:36", "07:02", polar: each(none, false, true))
+    expect refused.status() == 400 and refused.text_at("code") == "sun_times_swapped"
   })
 }
 
@@ -88,10 +91,10 @@ test "a mark covers only its own entry, and the first bad entry decides the erro
     slip = SunEntry { date: "2026-12-03", sunrise: "07:04", sunset: "04:36" }
     swapped = SunEntry { date: "2026-12-04", sunrise: "16:36", sunset: "07:05" }
 
-    refusal = supply_days(denver, [ordinary, marked, slip])
-    expect refusal.status() == 400 and refusal.text_at("code") == "sun_times_unlikely"
+    refused = supply_days(denver, [ordinary, marked, slip])
+    expect refused.status() == 400 and refused.text_at("code") == "sun_times_unlikely"
     for words in ["days[2]", "24-hour clock", `"polar":true`] {
-      expect refusal.text_at("error").contains(words)
+      expect refused.text_at("error").contains(words)
     }
 
     expect supply_days(denver, [slip, swapped]).text_at("code") == "sun_times_unlikely"
@@ -99,5 +102,39 @@ test "a mark covers only its own entry, and the first bad entry decides the erro
     expect supply_days(denver, [marked, slip, marked]).text_at("code") == "sun_times_unlikely"
     expect supply_days(denver, [marked, marked, slip]).text_at("code") == "repeated_date"
     expect admin().get("/locations/{denver}/sun-times").int_at("items.size") == 0
+  })
+}
+
+test "sun times are listed 366 to a page, and a request with no dates changes none" {
+  with_server(() => {
+    given = NewSchool()
+    first_day = time.parse("2026-12-01T00:00:00Z") else panic("that's a time")
+    dates = List.filled_by(400, i => "{time.date(first_day + 24h * i)}")
+    expect supply_sun(given.location, dates.map(date => date[..]), "07:00", "17:00").status() == 204
+    expect supply_days(given.location, []).status() == 204
+
+    (ann, path) = (given.ann.client, "/locations/{given.location}/sun-times")
+    first = ann.get(path)
+    expect first.int_at("items.size") == 366 and first.text_at("items.365.date") == "2027-12-01"
+    rest = ann.get("{path}?after={first.text_at("next")}")
+    expect rest.int_at("items.size") == 34 and rest.text_at("items.0.date") == "2027-12-02"
+    expect not rest.contains(`"next"`)
+
+    expect ann.get("{path}?limit=367").status() == 400
+    expect ann.get("{path}?from=2026-12-03&to=2026-12-02").body == `{"items":[]}`
+    expect ann.get("/locations/999/sun-times").status() == 404
+  })
+}
+
+test "a repeated date and a malformed time are both reported ahead of an unlikely sunset" {
+  with_server(() => {
+    denver = NewSchool().location
+    ordinary = SunEntry { date: "2026-12-01", sunrise: "07:00", sunset: "17:00" }
+    unlikely = SunEntry { date: "2026-12-01", sunrise: "07:00", sunset: "05:00" }
+    malformed = SunEntry { date: "2026-12-02", sunrise: "07:00", sunset: "25:00" }
+    expect refusal(supply_days(denver, [ordinary, unlikely])) == "400 repeated_date"
+
+    refused = supply_days(denver, [unlikely, malformed])
+    expect refused.status() == 400 and refused.text_at("field") == "days[1].sunset"
   })
 }

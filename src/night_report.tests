@@ -4,9 +4,11 @@ import server/scenarios
 import server/test_db
 import ./database
 import ./main
+import ./new_school { NewSchool }
 import ./replies { learners_in }
 import ./school {
-  add_instructor, add_learner, add_town, admin, cosign, record, set_requirements, void, with_server,
+  add_instructor, add_learner, add_town, admin, cosign, in_denver, record, set_requirements, sign,
+  void, with_server,
 }
 
 with scenarios
@@ -112,5 +114,28 @@ test "the report misses nobody, and repeats nobody, where one batch of learners 
     expect learners_in(first) == ["1", "200"]
     rest = admin().get("{path}?after={first.text_at("next")}")
     expect learners_in(rest) == ["201", "400", "401", "450"]
+  })
+}
+
+test "the report counts a lesson once across midnight, and lists a learner whose token is revoked" {
+  with_server(() => {
+    NewSchool { location, ivy, joe, ann } = NewSchool()
+    _ = cosign(ivy, ann, location, in_denver("01T23:40"), in_denver("02T00:10"))
+    half_signed = record(ivy, ann, location, in_denver("02T10:00"), in_denver("02T11:00"))
+    expect sign(ann, half_signed.int_at("id")).status() == 200
+    mistaken = record(ivy, ann, location, in_denver("03T10:00"), in_denver("03T11:00"))
+    expect void(ivy.client, mistaken.int_at("id")).status() == 200
+    _ = record(joe, ann, location, in_denver("02T12:00"), in_denver("02T13:00"))
+    for _ in 0..2 {
+      expect admin().delete("/accounts/{ann.id}/token").status() == 204
+    }
+
+    report = admin().get(path)
+    expect learners_in(report) == ["Ann"] and report.int_at("items.0.night_minutes_lacking") == 30
+    expect report.int_at("items.0.instructors.size") == 2
+    expect report.json_at("items.0.instructors.0")
+      == `{"id":3,"name":"Joe","cosigned_lessons":0,"pending_lessons":1,"last_lesson_at":"2026-12-02T19:00:00.000Z"}`
+    expect report.json_at("items.0.instructors.1")
+      == `{"id":2,"name":"Ivy","cosigned_lessons":1,"pending_lessons":1,"last_lesson_at":"2026-12-02T17:00:00.000Z"}`
   })
 }
