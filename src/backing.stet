@@ -7,11 +7,12 @@ import server/db { Tx }
 import ./access { User }
 import ./certificates
 import ./credit { Entry }
-import ./hours
+import ./logbooks
 import ./requirements { Requirements }
 
 // Fails if any of these learners' valid certificates is now unbacked. If `withdraws` is true, it
-// withdraws those instead, for that reason.
+// withdraws those instead, for that reason. It reads each learner's logbook, so pass only those who
+// are certified, in order of id.
 pub fn keep(edit tx: Tx, user: User, learner_ids: [Int], withdraws: Bool, reason: Str) {
   // Anyone else would see only some of the certificates and lessons.
   require user.role == :admin
@@ -64,19 +65,15 @@ data Terms is Row { id: Int, learner_id: Int, required: Requirements, lesson_ids
 fn find_unbacked(edit tx: Tx, user: User, learner_ids: [Int]) -> List<Int> {
   var broken = List<Int>(), left = learner_ids
   while not left.is_empty() {
-    size = hours.batch_size(edit tx, user, left.first_items(hours.learners_per_batch))
-    batch = left[..size]
-    left = left[size..]
+    batch = logbooks.first_batch(edit tx, user, left)
+    left = left[batch.size..]
     valid = tx.all<Terms>("""
       select id, learner_id, total_hours, night_hours, daily_cap_minutes, lesson_ids
       from {access.visible_certificates(user)}
-      where learner_id = any({batch}) and status = 'valid'
+      where learner_id = any({batch.keys()}) and status = 'valid'
       """)
-    if valid.is_empty() { continue }
-
-    entries = hours.entries_by_learner(edit tx, user, valid.map(terms => terms.learner_id))
     for terms in valid {
-      if not is_backed(terms, entries.get(terms.learner_id) else []) { broken.push(terms.id) }
+      if not is_backed(terms, batch[terms.learner_id]) { broken.push(terms.id) }
     }
   }
 

@@ -13,6 +13,7 @@ import ./credit { Entry, LessonCredit }
 import ./hours { HoursView }
 import ./lesson_views
 import ./lessons { Reason }
+import ./logbooks
 import ./no_fields { NoFields }
 import ./requirements { Requirements }
 
@@ -24,8 +25,8 @@ pub fn add_routes(edit router: access.Router) {
 fn issue_certificate(admin: Admin, edit tx: Tx, id: Int, _: NoFields) -> Created<Certificate> {
   // Nobody is certified who is a minute short of the requirements on their certificate.
   claim before save(_, _, saved, _) {
-    any hours.entries_by_learner(_, _, _) returned found {
-      is_enough(found.get(id) else [], saved.requirements)
+    any logbooks.entries_of(_, _, learner_id) returned entries {
+      learner_id == id and is_enough(entries, saved.requirements)
     }
   }
 

@@ -84,14 +84,14 @@ fn list_lessons(
   var lessons = visible_lessons(user)
   if filter.learner_id is some(id) { lessons = lessons.where("learner_id = {id}") }
   if filter.instructor_id is some(id) { lessons = lessons.where("instructor_id = {id}") }
-  if filter.status is some(status) { lessons = lessons.where(has_status(status)) }
+  if filter.status is some(status) { lessons = lessons.where("{has_status(status)}") }
 
   page = tx.page<Lesson>(lessons, "starts_at desc, id desc", paging.page())
   Page { items: views(edit tx, user, page.items), next: page.next }
 }
 
-// This is `Standing.status`, for the database to filter by.
-pub fn has_status(status: Status) -> sql.Where<Lesson> {
+// This is `Standing.status`, for the database to filter or count by.
+pub fn has_status(status: Status) -> sql.Fragment<Lesson> {
   match status {
     :pending => "voided_at is null and num_nulls(instructor_signed_at, learner_signed_at) > 0"
     :cosigned => "voided_at is null and num_nulls(instructor_signed_at, learner_signed_at) = 0"

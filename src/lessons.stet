@@ -12,6 +12,7 @@ import ./backing
 import ./lesson_time
 import ./lesson_views { LessonView }
 import ./no_fields { NoFields }
+import ./requirements
 import ./stretches { Stretch }
 
 pub fn add_routes(edit router: access.Router) {
@@ -131,8 +132,8 @@ fn void_lesson(user: User, edit tx: Tx, id: Int, voiding: Voiding) -> LessonView
 
   // A pending lesson isn't on any certificate.
   if lesson.standing.status() == :cosigned {
-    learner_id = lesson.details.learner_id
-    backing.keep(edit tx, user, [learner_id], voiding.withdraw_certificates, voiding.reason)
+    certified = requirements.of_certified(edit tx, user, [lesson.details.learner_id]).keys()
+    backing.keep(edit tx, user, certified, voiding.withdraw_certificates, voiding.reason)
   }
 
   lesson_views.show_lesson(user, edit tx, id)

@@ -13,6 +13,7 @@ import ./access { Admin, Locations, User }
 import ./accounts { Name, NewName }
 import ./backing
 import ./clock_time { ClockTime }
+import ./logbooks
 import ./sun { Sun }
 
 pub fn add_routes(edit router: access.Router) {
@@ -21,8 +22,7 @@ pub fn add_routes(edit router: access.Router) {
   router.change("PATCH /locations/:id", rename_location)
   router.query("GET /locations/:id/sun-times", list_sun_times)
 
-  // Without a time limit of its own, only two long corrections could run on a core at once.
-  router.with(http.Options { time_limit: 30s }, group => {
+  router.with(logbooks.long_route, group => {
     group.change("POST /locations/:id/sun-times", supply_sun_times)
   })
 }

@@ -6,14 +6,13 @@ import server/db { Page, Tx }
 import server/http
 import server/verbs { Verbs }
 import ./access { Admin, User }
-import ./credit { Entry, Totals }
-import ./hours { Learner }
-import ./lesson_views
+import ./credit { Totals }
+import ./lesson_views { has_status }
+import ./logbooks { Learner, Logbook }
 import ./requirements { Requirements }
 
 pub fn add_routes(edit router: access.Router) {
-  // Without a time limit of its own, only two long reports could run on a core at once.
-  router.with(http.Options { time_limit: 30s }, group => {
+  router.with(logbooks.long_route, group => {
     group.query("GET /reports/night-shortfall", show_report)
   })
 }
@@ -22,8 +21,6 @@ pub fn add_routes(edit router: access.Router) {
 type PageSize = Int where 1 <= it <= 100
 data Paging is http.Query { after: Int? = none, limit: PageSize = 100 }
 
-// `certified` has the requirements on the learner's valid certificate.
-data Logbook { learner: Learner, certified: Requirements?, entries: List<Entry> }
 data Shortfall { learner: Learner, totals: Totals }
 
 data Teaching is Json, Row {
@@ -49,7 +46,7 @@ fn show_report(admin: Admin, edit tx: Tx, paging: Paging) -> Page<Line> {
   claim if succeeds and result.next is none { has_read_all() }
 
   // Each batch follows on from the one before, so nobody is passed over.
-  claim before read_batch(_, _, start) { start == last_id_read(paging.after else 0) }
+  claim before logbooks.batch_after(_, _, start) { start == last_id_read(paging.after else 0) }
 
   user = admin.user
   required = requirements.current(edit tx)
@@ -84,11 +81,11 @@ fn find_shortfalls(
   }
 
   claim if succeeds { result.size >= wanted or has_read_all() }
-  claim before read_batch(_, _, start) { start == last_id_read(after) }
+  claim before logbooks.batch_after(_, _, start) { start == last_id_read(after) }
 
   var found = List<Shortfall>(), last_id = after
   while found.size < wanted {
-    batch = read_batch(edit tx, user, last_id)
+    batch = logbooks.batch_after(edit tx, user, last_id)
     last_id = batch.last()?.learner.id else break
     found.append(shortfalls_in(batch, required))
   }
@@ -97,13 +94,13 @@ fn find_shortfalls(
 }
 
 // This uses the same code as a learner's own hours, so the two always agree.
-fn shortfalls_in(logbooks: [Logbook], required: Requirements) -> List<Shortfall> {
-  claim result.map(each => each.learner) == lacking_night(logbooks, required)
+fn shortfalls_in(batch: [Logbook], required: Requirements) -> List<Shortfall> {
+  claim result.map(each => each.learner) == lacking_night(batch, required)
 
   var found = List<Shortfall>()
-  for at, logbook in logbooks {
+  for at, logbook in batch {
     // So far it has exactly those of the earlier learners who lack night hours.
-    invariant found.map(each => each.learner) == lacking_night(logbooks[..at], required)
+    invariant found.map(each => each.learner) == lacking_night(batch[..at], required)
 
     own = logbook.certified else required
     totals = credit.totals(credit.by_date(logbook.entries, own.daily_cap_minutes), own)
@@ -115,25 +112,6 @@ fn shortfalls_in(logbooks: [Logbook], required: Requirements) -> List<Shortfall>
   found
 }
 
-// Returns the next learners after that id, in order of id, whether or not they have any lessons.
-fn read_batch(edit tx: Tx, user: User, after: Int) -> List<Logbook> {
-  next = tx.all<Learner>("""
-    select id, name from {access.learners_with_visible_hours(user)}
-    where id > {after} order by id limit {hours.learners_per_batch}
-    """)
-  if next.is_empty() { return [] }
-
-  learners = next[..hours.batch_size(edit tx, user, next.map(learner => learner.id))]
-  ids = learners.map(learner => learner.id)
-  certified = requirements.of_certified(edit tx, user, ids)
-  var entries = hours.entries_by_learner(edit tx, user, ids)
-  learners.map(learner => Logbook {
-    learner,
-    certified: certified.get(learner.id),
-    entries: entries.swap_remove(learner.id) else [],
-  })
-}
-
 data TeachingRow is Row { learner_id: Int, teaching: Teaching }
 
 // Whoever taught most recently comes first. A void lesson isn't teaching.
@@ -141,10 +119,10 @@ fn teachers_of(edit tx: Tx, user: User, learner_ids: [Int]) -> List<TeachingRow>
   lessons = lesson_views.visible_lessons(user).where("learner_id = any({learner_ids})")
   tx.all<TeachingRow>("""
     select learner_id, account.id, account.name, max(starts_at) as last_lesson_at,
-      count(*) filter (where num_nulls(instructor_signed_at, learner_signed_at) = 0) as cosigned_lessons,
-      count(*) filter (where num_nulls(instructor_signed_at, learner_signed_at) > 0) as pending_lessons
+      count(*) filter (where {has_status(:cosigned)}) as cosigned_lessons,
+      count(*) filter (where {has_status(:pending)}) as pending_lessons
     from {lessons} lesson join {access.visible_accounts(user)} on account.id = instructor_id
-    where voided_at is null
+    where not ({has_status(:void)})
     group by learner_id, account.id, account.name
     order by last_lesson_at desc
     """)
@@ -152,8 +130,8 @@ fn teachers_of(edit tx: Tx, user: User, learner_ids: [Int]) -> List<TeachingRow>
 
 // ## What the claims mean
 
-spec fn lacking_night(logbooks: [Logbook], required: Requirements) -> [Learner] {
-  logbooks
+spec fn lacking_night(batch: [Logbook], required: Requirements) -> [Learner] {
+  batch
     .filter(logbook => {
       own = logbook.certified else required
       credit.night_earned(logbook.entries, own.daily_cap_minutes) < own.night_hours * 60
@@ -172,6 +150,12 @@ spec fn is_first_page(page: Page<Line>, learners: [Learner], limit: Int) -> Bool
   }
 }
 
-spec fn logbooks_read() -> [Logbook] { read_batch.calls.flat_map(call => call.result else []) }
+spec fn logbooks_read() -> [Logbook] {
+  logbooks.batch_after.calls.flat_map(call => call.result else [])
+}
+
 spec fn last_id_read(after: Int) -> Int { logbooks_read().last()?.learner.id else after }
-spec fn has_read_all() -> Bool { last read_batch returned batch and batch.is_empty() }
+
+spec fn has_read_all() -> Bool {
+  last logbooks.batch_after returned batch and batch.is_empty()
+}
