@@ -1,11 +1,11 @@
-// Who is calling, and which rows they may reach. A statement can only name a table through one of
-// these functions, so a handler can't forget whose rows they are.
+// Which rows a caller may reach. A statement can only name a table through one of these functions,
+// so a handler can't forget whose rows they are. The two parts find out whose a request's token is,
+// and hold it through a write.
+part sign_in, token_locks
 
 import error
 import json { Json }
-import keys
 import sql { Row }
-import server/auth
 import server/db { Tx }
 import server/http { SignedIn }
 import server/row_ids { Id }
@@ -22,9 +22,6 @@ import ./certificate_views { Verification }
 pub type Role = learner | instructor | admin
 pub Role is Json
 pub Role is Row
-
-// Whose token a request came with. The hash is none for ADMIN_TOKEN.
-pub type Bearer { account_id: Int, token_hash: [u8; 32]? }
 
 pub type Router = http.Router<Bearer>
 
@@ -79,64 +76,6 @@ pub TokenAdmin is Caller<Bearer> {
   }
 }
 
-// `sign_in` only saw the token as the request arrived. This checks it in the write's own
-// transaction, and keeps it from changing until the commit.
-fn hold_token(edit tx: Tx, bearer: Bearer) {
-  holder = holder_of(bearer) else return
-
-  // Unlike a row's lock, this is granted in order, so a stream of writes can't delay a revocation
-  // for good.
-  _ = tx.one<Int>(
-    "select 1 from pg_advisory_xact_lock_shared(hashtextextended('token', {bearer.account_id}))"
-  )
-
-  // A plain read would miss a revocation since the transaction's snapshot, and this starts it again
-  // instead. `token_hash` is unique, so it's one of the keys, and a new name isn't held up.
-  if tx.one<Int>("select id from {holder} for key share") is none { fail token_ended() }
-}
-
-fn stop_writes_of(edit tx: Tx, account_id: Int) {
-  _ = tx.one<Int>("select 1 from pg_advisory_xact_lock(hashtextextended('token', {account_id}))")
-}
-
-// Fails if the token has been revoked or replaced. That's too weak for a write to rely on.
-pub fn check_token(bearer: Bearer) {
-  if db.one<Int>("select id from {holder_of(bearer) else return}") is none { fail token_ended() }
-}
-
-fn holder_of(bearer: Bearer) -> sql.Writable<Accounts, sql.Everyone>? {
-  Accounts.rows().where("id = {bearer.account_id} and token_hash = {try bearer.token_hash}")
-}
-
-fn token_ended() -> error.Error { error.new(401, "That token has been revoked or replaced.") }
-
-// The first migration adds this account.
-pub const first_admin_id = 1
-
-data TokenOwner is Row { id: Int, role: Role }
-
-// The first administrator's token is a setting. Every other is stored, as its hash.
-pub fn sign_in(request: http.SignInRequest, admin_token: keys.Key) -> auth.SignIn<Bearer> {
-  proof = auth.verify_key("ADMIN_TOKEN", request.bearer(), admin_token) catch e {
-    return auth.key_unavailable(e)
-  }
-
-  if proof is not none {
-    first_admin = Bearer { account_id: first_admin_id, token_hash: none }
-    return auth.by_proof_lookup_with_id(proof, _ => :found(first_admin, Int(Role.admin)), id_of)
-  }
-
-  auth.by_hash_with_id(request.bearer(), find_bearer, id_of)
-}
-
-fn find_bearer(hash: [u8; 32]) -> auth.LookupResult<Bearer> {
-  owner = Accounts.whole().find_by_token<TokenOwner>("token_hash", hash) else return :unknown
-  :found(Bearer { account_id: owner.id, token_hash: hash }, Int(owner.role))
-}
-
-// Idempotency keys are kept under this, so they outlast a new token.
-fn id_of(bearer: Bearer) -> Text { "{bearer.account_id}" }
-
 // ## Accounts
 
 pub type Accounts {}
@@ -169,6 +108,17 @@ pub fn learners_with_visible_hours(user: User) -> sql.Rows<Accounts> {
 }
 
 pub fn accounts_for_admin(_: Admin) -> sql.Writable<Accounts, sql.Everyone> { Accounts.rows() }
+
+data TokenOwner is Row { id: Int, role: Role }
+
+fn owner_of_token(hash: [u8; 32]) -> TokenOwner? {
+  Accounts.whole().find_by_token<TokenOwner>("token_hash", hash)
+}
+
+// The bearer's account, if it still has their token. It's none for ADMIN_TOKEN, which isn't stored.
+fn holder_of(bearer: Bearer) -> sql.Writable<Accounts, sql.Everyone>? {
+  Accounts.rows().where("id = {bearer.account_id} and token_hash = {try bearer.token_hash}")
+}
 
 // ## Locations and requirements
 // Anyone who has signed in may read these, and only an administrator changes them.

@@ -19,11 +19,8 @@ pub InOrder is http.Order<Bearer> {
     if caller is none { arrived.require_caller() }
     check_query(arrived.request().target(), parameters_of(route.writes, arrived.pattern(route)))
 
-    // If a request has waited for three seconds, the library looks its token up again. When that's
-    // gone, it answers 503, which would invite a retry.
     arrived.run(steps, route) catch e {
-      if e.cause is :not_started and caller is some(bearer) { access.check_token(bearer) }
-      fail e
+      fail if caller is some(bearer) { access.as_401_if_token_ended(e, bearer) } else { e }
     }
   }
 }
