@@ -11,6 +11,7 @@ import server/row_ids { Id }
 import server/verbs { Verbs }
 import ./access { Accounts, Admin, Role, TokenAdmin, User }
 import ./no_fields { NoFields }
+import ./query_parameters
 
 pub fn add_routes(edit router: access.Router) {
   router.read("GET /me", show_own_account)
@@ -30,6 +31,8 @@ fn show_own_account(user: User) -> Account {
 }
 
 data Filter is http.Query { role: Role? = none }
+
+pub const list_parameters = query_parameters.of_list("/accounts", ["role"])
 
 fn list_accounts(user: User, filter: Filter, paging: owned.Wanted<100>) -> Page<Account> {
   var accounts = access.visible_accounts(user)

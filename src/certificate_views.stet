@@ -9,6 +9,7 @@ import server/owned
 import server/row_ids { Id }
 import server/verbs { Verbs }
 import ./access { Certificates, User }
+import ./query_parameters
 import ./requirements { Requirements }
 
 pub fn add_routes(edit router: access.Router) {
@@ -63,6 +64,8 @@ pub fn show_certificate(user: User, edit tx: Tx, id: Int) -> Certificate {
 }
 
 data Filter is http.Query { learner_id: Int? = none, status: Status? = none }
+
+pub const list_parameters = query_parameters.of_list("/certificates", ["learner_id", "status"])
 
 fn list_certificates(user: User, filter: Filter, paging: owned.Wanted<100>) -> Page<Summary> {
   var rows = access.visible_certificates(user)

@@ -9,6 +9,7 @@ import server/owned
 import server/row_ids { Id }
 import server/verbs { Verbs }
 import ./access { Lessons, User }
+import ./query_parameters
 import ./standing { Standing, Status }
 import ./stretches { Stretch }
 import ./sun { Sun }
@@ -74,6 +75,9 @@ data Filter is http.Query {
   instructor_id: Int? = none,
   status: Status? = none,
 }
+
+pub const list_parameters =
+  query_parameters.of_list("/lessons", ["learner_id", "instructor_id", "status"])
 
 fn list_lessons(
   user: User,

@@ -14,6 +14,7 @@ import ./accounts { Name, NewName }
 import ./backing
 import ./clock_time { ClockTime }
 import ./logbooks
+import ./query_parameters
 import ./sun { Sun }
 
 pub fn add_routes(edit router: access.Router) {
@@ -28,6 +29,8 @@ pub fn add_routes(edit router: access.Router) {
 }
 
 data Location is Json, Row { id: Id<Locations>, name: Text, time_zone: Text }
+
+pub const list_parameters = query_parameters.of_list("/locations")
 
 fn list_locations(_: User, paging: owned.Wanted<100>) -> Page<Location> {
   db.page<Location>(access.locations(), "id", paging.page())
@@ -62,6 +65,8 @@ fn name_taken() -> error.Error {
 
 data SunTime is Json, Row { date: Date, sunrise: ClockTime, sunset: ClockTime }
 data DateRange is http.Query { from: Date? = none, to: Date? = none }
+
+pub const sun_parameters = query_parameters.of_list("/locations/:id/sun-times", ["from", "to"])
 
 fn list_sun_times(
   _: User,

@@ -20,6 +20,7 @@ import ./lessons
 import ./locations
 import ./night_report
 import ./order
+import ./query_parameters { Parameters }
 import ./requirements
 
 // No other route can save sun times, so none gets around that one's checks.
@@ -43,6 +44,16 @@ fn add_routes(edit router: access.Router) {
   certificate_views.add_routes(edit router)
   router.health("/healthz", () => true)
 }
+
+// A route refuses any query parameter that isn't listed for it here.
+const known_parameters: List<Parameters> = [
+  accounts.list_parameters,
+  locations.list_parameters,
+  locations.sun_parameters,
+  lesson_views.list_parameters,
+  night_report.list_parameters,
+  certificate_views.list_parameters,
+]
 
 // HOSTS lists the names that the server answers to, and DATABASE_URL names the database.
 pub fn main() {
@@ -75,7 +86,7 @@ pub fn main() {
         request => access.sign_in(request, admin_token),
         http.json_errors,
         add_routes,
-        order: order.InOrder {},
+        order: order.InOrder { parameters: known_parameters },
       )
     }
   })

@@ -9,6 +9,7 @@ import ./access { Admin, User }
 import ./credit { Totals }
 import ./lesson_views { has_status }
 import ./logbooks { Learner, Logbook }
+import ./query_parameters
 import ./requirements { Requirements }
 
 pub fn add_routes(edit router: access.Router) {
@@ -20,6 +21,8 @@ pub fn add_routes(edit router: access.Router) {
 // `after` is a learner's id.
 type PageSize = Int where 1 <= it <= 100
 data Paging is http.Query { after: Int? = none, limit: PageSize = 100 }
+
+pub const list_parameters = query_parameters.of_list("/reports/night-shortfall")
 
 data Shortfall { learner: Learner, totals: Totals }
 
