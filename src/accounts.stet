@@ -10,6 +10,7 @@ import server/row
 import server/row_ids { Id }
 import server/verbs { Verbs }
 import ./access { Accounts, Admin, Role, TokenAdmin, User }
+import ./fields { Name, NewName }
 import ./no_fields { NoFields }
 import ./query_parameters
 
@@ -40,9 +41,6 @@ fn list_accounts(user: User, filter: Filter, paging: owned.Wanted<100>) -> Page<
   db.page<Account>(accounts, "id", paging.page())
 }
 
-pub type Name = Text
-  where not it.is_blank() and it.char_count() <= 200, "must have 1 to 200 characters"
-
 data NewAccount is Json { name: Name, role: Role }
 
 fn add_account(admin: Admin, edit tx: Tx, new: NewAccount) -> Created<Account> {
@@ -51,8 +49,6 @@ fn add_account(admin: Admin, edit tx: Tx, new: NewAccount) -> Created<Account> {
     returning *
     """)))
 }
-
-pub data NewName is Json { name: Name }
 
 // Everything but a certificate reads the name from this row, so nothing else has to change.
 fn rename_account(admin: Admin, edit tx: Tx, id: Int, new: NewName) -> Account {

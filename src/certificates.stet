@@ -10,9 +10,9 @@ import server/verbs { Verbs }
 import ./access { Admin, User }
 import ./certificate_views { Certificate, Status }
 import ./credit { Entry, LessonCredit }
+import ./fields { Reason }
 import ./hours { HoursView }
 import ./lesson_views
-import ./lessons { Reason }
 import ./logbooks
 import ./no_fields { NoFields }
 import ./requirements { Requirements }

@@ -9,6 +9,7 @@ import server/http { Created }
 import server/verbs { Verbs }
 import ./access { Instructor, User }
 import ./backing
+import ./fields { Reason }
 import ./lesson_time
 import ./lesson_views { LessonView }
 import ./no_fields { NoFields }
@@ -106,9 +107,6 @@ fn sign_lesson(user: User, edit tx: Tx, id: Int, _: NoFields) -> LessonView {
     """)
   lesson_views.show_lesson(user, edit tx, id)
 }
-
-pub type Reason = Text
-  where not it.is_blank() and it.char_count() <= 1000, "must have 1 to 1000 characters"
 
 data Voiding is Json { reason: Reason, withdraw_certificates: Bool = false }
 

@@ -22,9 +22,10 @@ import ./night_report
 import ./order
 import ./query_parameters { Parameters }
 import ./requirements
+import ./sun_times
 
 // No other route can save sun times, so none gets around that one's checks.
-claim never uses access.sun_times_for_admin except [locations.supply_sun_times]
+claim never uses access.sun_times_for_admin except [sun_times.supply_sun_times]
 
 // Nor can any other function write a certificate.
 claim never uses access.certificates_for_admin except [
@@ -35,6 +36,7 @@ claim never uses access.certificates_for_admin except [
 fn add_routes(edit router: access.Router) {
   accounts.add_routes(edit router)
   locations.add_routes(edit router)
+  sun_times.add_routes(edit router)
   lessons.add_routes(edit router)
   lesson_views.add_routes(edit router)
   requirements.add_routes(edit router)
@@ -49,7 +51,7 @@ fn add_routes(edit router: access.Router) {
 const known_parameters: List<Parameters> = [
   accounts.list_parameters,
   locations.list_parameters,
-  locations.sun_parameters,
+  sun_times.list_parameters,
   lesson_views.list_parameters,
   night_report.list_parameters,
   certificate_views.list_parameters,

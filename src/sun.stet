@@ -1,4 +1,5 @@
-// Which minutes of a date are night, given its sunrise and sunset.
+// Which minutes of a date are night, given its sunrise and sunset. sun_times.stet has the routes
+// that supply those, and the check on what's supplied.
 import json { Json }
 import sql { Row }
 import ./clock_time { ClockTime, MinuteOfDay, minutes_per_day }
