@@ -22,7 +22,15 @@ pub fn add_routes(edit router: access.Router) {
   })
 }
 
-data SunTime is Json, Row { date: Date, sunrise: ClockTime, sunset: ClockTime }
+// One date's times, as they're supplied, saved and listed. `polar` says that they're meant, however
+// unlikely they look. It isn't saved, so a list never has it.
+data SunTime { date: Date, sunrise: ClockTime, sunset: ClockTime, polar: Bool = false }
+SunTime is Json { omits_defaults = true }
+SunTime is Row { skip polar }
+
+// It doesn't hold a `Flat<Sun>`, since a malformed time would then be reported after later fields.
+fn SunTime.sun(self) -> Sun { Sun { sunrise: @sunrise, sunset: @sunset } }
+
 data DateRange is http.Query { from: Date? = none, to: Date? = none }
 
 pub const list_parameters = query_parameters.of_list("/locations/:id/sun-times", ["from", "to"])
@@ -41,16 +49,7 @@ fn list_sun_times(
   tx.page<SunTime>(days, "date", paging.page())
 }
 
-// `polar` says that the times are meant, however unlikely they look. It isn't saved.
-data SuppliedDay is Json { date: Date, sunrise: ClockTime, sunset: ClockTime, polar: Bool = false }
-
-fn SuppliedDay.sun(self) -> Sun { Sun { sunrise: @sunrise, sunset: @sunset } }
-
-fn SuppliedDay.without_mark(self) -> SunTime {
-  SunTime { date: @date, sunrise: @sunrise, sunset: @sunset }
-}
-
-data SuppliedSunTimes is Json { days: List<SuppliedDay>, withdraw_certificates: Bool = false }
+data SuppliedSunTimes is Json { days: List<SunTime>, withdraw_certificates: Bool = false }
 data SunTimeRow is Row { location_id: Int, day: SunTime }
 
 // Adds these dates, or replaces their times, and leaves the other dates alone. Credit is worked out
@@ -69,7 +68,7 @@ fn supply_sun_times(admin: Admin, edit tx: Tx, id: Int, supplied: SuppliedSunTim
   check_days(supplied.days)
   _ = tx.insert_all(
     access.sun_times_for_admin(admin),
-    supplied.days.map(day => SunTimeRow { location_id: id, day: day.without_mark() }),
+    supplied.days.map(day => SunTimeRow { location_id: id, day }),
     "(location_id, date) do update set sunrise = excluded.sunrise, sunset = excluded.sunset",
   )
 
@@ -79,7 +78,7 @@ fn supply_sun_times(admin: Admin, edit tx: Tx, id: Int, supplied: SuppliedSunTim
 }
 
 // Fails for the first entry that can't be saved.
-fn check_days(days: [SuppliedDay]) {
+fn check_days(days: [SunTime]) {
   // An ordinary date is never refused for its times, and any other has to be marked.
   claim succeeds == every at, day in days {
     not days[..at].any(earlier => earlier.date == day.date)
@@ -127,14 +126,14 @@ fn check_days(days: [SuppliedDay]) {
 
 // ## What the claims mean
 
-spec fn has_ordinary_times(day: SuppliedDay) -> Bool {
+spec fn has_ordinary_times(day: SunTime) -> Bool {
   day.sunrise.minute < 12 * 60 and day.sunset.minute >= 13 * 60
 }
 
 // That clock runs from 01:00 to 12:59.
 spec fn on_12_hour_clock(minute: Int) -> Int { (minute - 60).floor_mod(12 * 60) + 60 }
 
-spec fn is_row_of(row: SunTimeRow, location_id: Int, day: SuppliedDay) -> Bool {
+spec fn is_row_of(row: SunTimeRow, location_id: Int, day: SunTime) -> Bool {
   (row.location_id, row.day.date, row.day.sunrise, row.day.sunset)
     == (location_id, day.date, day.sunrise, day.sunset)
 }

@@ -126,3 +126,11 @@ test "a repeated date and a malformed time are both reported ahead of an unlikel
     expect refused.status() == 400 and refused.text_at("field") == "days[1].sunset"
   })
 }
+
+test "of an entry's malformed fields, the first is reported" {
+  with_server(() => {
+    body = `{"days":[{"date":"2026-12-01","sunrise":"07:00","sunset":"dusk","polar":1}]}`
+    refused = admin().post("/locations/{NewSchool().location}/sun-times", body)
+    expect refused.status() == 400 and refused.text_at("field") == "days[0].sunset"
+  })
+}
