@@ -32,6 +32,9 @@ fn issue_certificate(admin: Admin, edit tx: Tx, id: Int, _: NoFields) -> Created
 
   user = admin.user
   (view, entries) = hours.hours_and_entries(edit tx, user, id)
+
+  // A certified learner's hours are under their certificate's requirements, and not the school's.
+  // So they're refused here, before those hours are judged or `save` uses up an id.
   valid = access.visible_certificates(user).where("learner_id = {id} and status = 'valid'")
   if tx.one<Int>("select id from {valid}") is not none { fail already_certified() }
   if not view.totals.value.is_complete {
@@ -44,7 +47,8 @@ fn issue_certificate(admin: Admin, edit tx: Tx, id: Int, _: NoFields) -> Created
   Created(certificate_views.show_certificate(user, edit tx, added))
 }
 
-// Returns the new certificate's id.
+// Returns the new certificate's id. Two requests that arrive together can both pass the check in
+// `issue_certificate`, so the unique index decides between them.
 fn save(edit tx: Tx, user: User, view: HoursView, lessons: [CertifiedLesson]) -> Int {
   required = view.requirements
   tx.execute_one<Int>("""

@@ -24,10 +24,12 @@ import ./query_parameters { Parameters }
 import ./requirements
 import ./sun_times
 
-// No other route can save sun times, so none gets around that one's checks.
+// Only `POST /locations/:id/sun-times` can save sun times, so nothing gets around its checks on the
+// dates and on the certificates that they back.
 claim never uses access.sun_times_for_admin except [sun_times.supply_sun_times]
 
-// Nor can any other function write a certificate.
+// A certificate is only written by `issue_certificate`, which checks the learner's hours, and by
+// `withdraw_all`, which every withdrawal goes through.
 claim never uses access.certificates_for_admin except [
   certificates.issue_certificate,
   certificates.withdraw_all,

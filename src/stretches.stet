@@ -54,12 +54,9 @@ pub fn split(local_zone: Zone, starts_at: Moment, minutes: Size) -> List<Stretch
 
 // Joins each run of consecutive readings into a stretch.
 fn join(readings: [Reading]) -> List<Stretch> {
-  // No minute is lost, counted twice, or moved to another date or time.
-  claim every reading: Reading {
-    result.count(stretch => stretch.covers(reading)) == readings.count(each => each == reading)
-  }
-
   claim result.sum(stretch => stretch.minutes()) == readings.size
+
+  // No minute is lost, counted twice, or moved to another date or time.
   claim result.flat_map(stretch => stretch.local_minutes())
     == readings.map(reading => reading.local_minute())
 
@@ -83,10 +80,6 @@ fn join(readings: [Reading]) -> List<Stretch> {
 }
 
 // ## What the claims mean
-
-spec fn Stretch.covers(self, reading: Reading) -> Bool {
-  @date == reading.date and @start_time.minute <= reading.minute < @end_time.minute
-}
 
 // A local minute is a date and a time in one number, counted from 1970-01-01 00:00.
 spec fn local_minute(local_zone: Zone, moment: Moment) -> Int {
